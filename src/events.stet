@@ -1,0 +1,76 @@
+// Reads one line of a log. An event is written as
+//
+//     @ranbefore BUILD WORKER PID WORD [TEST]
+//
+// and may follow other text, such as a timestamp or a test's unfinished line of output.
+
+const marker = "@ranbefore "
+
+// Something that happened in a worker process. `Test` is a test's name, or a number for one.
+pub type Event<Test> =
+  | boot
+  | start(Test)
+  | passed(Test)
+  | failed(Test)
+  | skipped(Test)
+  | exit
+  | crash
+
+// `process` is "BUILD WORKER PID", which together tell one process from another.
+pub data Entry { process: Str, event: Event<Str> }
+
+pub table Malformed | message: Str {
+  not_utf8          | "the event isn't UTF-8"
+  missing_field     | "expected BUILD WORKER PID and an event, with one space between them"
+  bad_pid           | "the process ID isn't a number"
+  unknown_event     | "expected boot, start, pass, fail, skip, exit or crash"
+  missing_test      | "the event names no test"
+}
+
+// Returns what follows the line's last marker, or none for ordinary output.
+pub fn event_text(line: [u8]) -> [u8]? {
+  var rest = try line.cut_bytes(marker).1
+  while rest.cut_bytes(marker).1 is some(later) { rest = later }
+  rest
+}
+
+// A line has several markers when one worker wrote into the middle of another's event. Only the
+// last can be trusted, since the others may have lost the end of a test's name.
+pub fn is_torn(line: [u8]) -> Bool {
+  line.cut_bytes(marker).1 is some(rest) and rest.contains(marker)
+}
+
+fn next_field(text: Str) -> (Str, Str) {
+  (field, some(rest)) = text.cut(' ') else fail Malformed.missing_field
+  if field.is_empty() { fail Malformed.missing_field }
+  (field, rest)
+}
+
+fn test_name(rest: Str?) -> Str {
+  name = rest else fail Malformed.missing_test
+  name.trim()
+}
+
+// Reads the text that `event_text` found.
+pub fn parse(bytes: [u8]) -> Entry {
+  text = (bytes.utf8() else fail Malformed.not_utf8).trim_end()
+  (_, after_build) = next_field(text)
+  (_, after_worker) = next_field(after_build)
+  (pid, after_pid) = next_field(after_worker)
+  if not pid.bytes.all(byte => byte.is_digit()) { fail Malformed.bad_pid }
+
+  // What follows boot, exit or crash is a remark, such as the name of a signal.
+  (word, rest) = after_pid.cut(' ')
+  event: Event<Str> = match word {
+    "boot" => :boot
+    "start" => :start(test_name(rest))
+    "pass" => :passed(test_name(rest))
+    "fail" => :failed(test_name(rest))
+    "skip" => :skipped(test_name(rest))
+    "exit" => :exit
+    "crash" => :crash
+    else => fail Malformed.unknown_event
+  }
+
+  Entry { process: text[..text.size - after_pid.size - 1], event }
+}
