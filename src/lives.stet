@@ -1,0 +1,148 @@
+// Rebuilds the lives of a worker process from its events. A process ID can be used again, so one
+// list of events can hold several lives.
+import ./events { Event }
+
+// A test's position in the list of all tests' names.
+pub type TestId = u32
+
+// How a run of a test ended. No line says `no_ending`, which stands for a line that never came.
+pub table Outcome | label: Str {
+  passed          | "passed"
+  failed          | "failed"
+  skipped         | "skipped"
+  no_ending       | "no ending"
+}
+
+pub data Run { test: TestId, outcome: Outcome }
+
+pub table End | label: Str {
+  exited      | "exited"
+  crashed     | "crashed"
+  restarted   | "was restarted"
+  log_ends    | "was never heard from again"
+  lines_lost  | "lost some lines"
+}
+
+// The tests that one process ran, in order. Each run is two events, its start and its ending, so
+// run k starts at event `first_event + 2 * k`.
+pub data Life { first_event: Size, runs: List<Run>, end: End }
+
+// Returns the position of the first event after the life's runs.
+fn Life.next_event(self) -> Int {
+  @first_event + 2 * @runs.size - Int(@runs.last()?.outcome == :no_ending)
+}
+
+// Only the process's very next event can end a test, and it has to name that test.
+fn outcome_of(test: TestId, next: Event<TestId>?) -> Outcome {
+  claim (result == :passed) == (next == :passed(test))
+  claim (result == :failed) == (next == :failed(test))
+  claim (result == :skipped) == (next == :skipped(test))
+
+  match next else return :no_ending {
+    :passed(ended) if ended == test => :passed
+    :failed(ended) if ended == test => :failed
+    :skipped(ended) if ended == test => :skipped
+    else => :no_ending
+  }
+}
+
+fn end_of(next: Event<TestId>?) -> End {
+  event = next else return :log_ends
+  match event {
+    :exit => :exited
+    :crash => :crashed
+    :boot => :restarted
+    :start(_) | :passed(_) | :failed(_) | :skipped(_) => :lines_lost
+  }
+}
+
+// The life is an unbroken stretch of starts and their endings, and stops only where that does.
+spec fn matches(events: [Event<TestId>], life: Life) -> Bool {
+  (every k, run in life.runs {
+    events.get(life.first_event + 2 * k) == :start(run.test)
+      and run.outcome == outcome_of(run.test, events.get(life.first_event + 2 * k + 1))
+      and (run.outcome != :no_ending or k == life.runs.size - 1)
+  })
+    and (life.runs.last()?.outcome == :no_ending
+      or events.get(life.next_event()) is not some(:start(_)))
+}
+
+fn read_life(events: [Event<TestId>], first_event: Size) -> Life {
+  require first_event <= events.size
+  claim result.first_event == first_event and result.next_event() <= events.size
+  claim matches(events, result)
+
+  var runs = List<Run>(), at: Int = first_event
+  while events.get(at) is some(:start(test)) {
+    outcome = outcome_of(test, events.get(at + 1))
+    runs.push(Run { test, outcome })
+
+    // Nothing shows that the process outlived this test, so what follows is another life.
+    if outcome == :no_ending {
+      return Life { first_event, runs, end: end_of(events.get(at + 1)) }
+    }
+
+    at += 2
+  }
+
+  Life { first_event, runs, end: end_of(events.get(at)) }
+}
+
+pub fn rebuild(events: [Event<TestId>]) -> List<Life> {
+  claim every life in result { matches(events, life) }
+
+  // A life never spans a restart.
+  claim every life in result {
+    every at in life.first_event..life.next_event() {
+      events.get(at) is not some(:boot | :exit | :crash)
+    }
+  }
+
+  // A run has passed only if the log says so.
+  claim every life in result {
+    every k, run in life.runs {
+      if run.outcome == :passed {
+        events.get(life.first_event + 2 * k + 1) == :passed(run.test)
+      }
+    }
+  }
+
+  // The lives are in order and don't overlap, and no start is left out of them.
+  claim every i in 1..result.size { result[i - 1].next_event() <= result[i].first_event }
+  claim every at, event in events {
+    if event is :start(_) {
+      any life in result { life.first_event <= at < life.next_event() }
+    }
+  }
+
+  var lives = List<Life>(), at = 0
+  while at < events.size {
+    if events[at] is :boot | :start(_) {
+      life = read_life(events, if events[at] is :boot { at + 1 } else { at })
+      at = life.next_event()
+      lives.push(life)
+    } else {
+      at += 1
+    }
+  }
+
+  lives
+}
+
+// An event that a healthy process couldn't have written after the one before it.
+pub table Gap      | message: Str {
+  start_is_missing | "this test ends without having started, so it isn't counted"
+  end_is_missing   | "a test starts before the last one has ended, which is taken as a restart"
+}
+
+pub fn gap_before(event: Event<TestId>, previous: Event<TestId>?) -> Gap? {
+  match event {
+    :start(_) => if previous is some(:start(_)) { :end_is_missing } else { none }
+    :passed(test) | :failed(test) | :skipped(test) => if previous == :start(test) {
+      none
+    } else {
+      :start_is_missing
+    }
+    :boot | :exit | :crash => none
+  }
+}
