@@ -1,0 +1,101 @@
+import random
+
+// Reads logs whose lines leave out the marker. Returns each life as text, and the damage.
+fn read_logs(logs: [List<Str>]) -> (List<Text>, List<Damage>) {
+  var reader = Reader(), damage = List<Damage>()
+  for log in logs {
+    for line in log {
+      if reader.add_line("@ranbefore {line}") is some(found) { damage.push(found) }
+    }
+
+    reader.end_log()
+  }
+
+  history = reader.finish()
+  shown = history.lives.map(each => {
+    runs = each.life.runs.map(run => " {history.name(run.test)}={run.outcome.name}")
+    "{each.process.build}/{each.process.worker}/{each.process.pid}{runs.join("")}"
+  })
+
+  (shown, damage)
+}
+
+test "another build, worker or process ID is another process" {
+  other = each("2 w 5", "1 x 5", "1 w 6")
+  (shown, damage) = read_logs([["1 w 5 start a", "{other} start a", "{other} pass a"]])
+  expect shown == ["1/w/5 a=no_ending", "{other.replace(" ", "/")} a=passed"]
+  expect damage.is_empty()
+}
+
+test "an old process's last line may come after its replacement's first" {
+  (shown, _) = read_logs([["1 w 5 start a", "1 w 6 boot", "1 w 5 fail a", "1 w 6 start b"]])
+  expect shown == ["1/w/5 a=failed", "1/w/6 b=no_ending"]
+}
+
+test "a process that's in two logs is counted once, and reported once for each copy" {
+  log: List<Str> = ["1 w 5 start a", "1 w 5 pass a"]
+  (shown, damage) = read_logs([log, log + ["1 x 6 start b"], log])
+  expect shown == ["1/w/5 a=passed", "1/x/6 b=no_ending"]
+  expect damage == [:repeated_process, :repeated_process]
+}
+
+test "damage is reported, and never makes a pass" {
+  (shown, damage) = read_logs([
+    ["1 w 5 start a", "1 w 5 pass a@ranbefore 1 x 6 start b", "1 x 6 pas", "1 x 6 pass c"],
+  ])
+
+  expect shown == ["1/w/5 a=no_ending", "1/x/6 b=no_ending"]
+  expect damage == [:torn, :malformed(:unknown_event), :gap(:start_is_missing)]
+}
+
+table Name {
+  a
+  b
+  c
+}
+
+table Ending | word: Str {
+  passed     | "pass"
+  failed     | "fail"
+  skipped    | "skip"
+}
+
+data Script { runs: List<(Name, Ending)>, dies_in: Name? }
+
+// Returns the lines that a process writes, and the life that should be rebuilt from them.
+fn Script.play(self, worker: Int) -> (List<Text>, Text) {
+  var lines: List<Text> = ["boot"], life = "1/w{worker}/5"
+  for (name, ending) in @runs {
+    lines.append(["start {name}", "{ending.word} {name}"])
+    life += " {name}={ending.name}"
+  }
+
+  if @dies_in is some(name) {
+    lines.push("start {name}")
+    life += " {name}=no_ending"
+  }
+
+  (lines.map(line => "1 w{worker} 5 {line}"), life)
+}
+
+test "lives are rebuilt however their lines are interleaved" (
+  workers: [List<Script>; 3],
+  seed: u8,
+) {
+  var pending = List<List<Text>>(), turns = List<Int>(), expected = List<Text>()
+  for worker, scripts in workers {
+    played = scripts.map(script => script.play(worker))
+    lines = played.flat_map(each => each.0)
+    expected.append(played.map(each => each.1))
+    turns.grow_by(lines.size, worker)
+    pending.push(lines.reversed())
+  }
+
+  var rng = random.new(seed), log = List<Text>()
+  rng.shuffle(edit turns)
+  for worker in turns { log.push(try pending[worker].pop()) }
+
+  (shown, damage) = read_logs([log.map(line => line[..])])
+  expect shown.sorted_by(life => life.first_bytes(4)) == expected
+  expect damage.is_empty()
+}
