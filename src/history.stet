@@ -1,4 +1,5 @@
 // Sorts the interleaved lines of many logs by process, and collects the lives of them all.
+import printf
 import ./events { Event }
 import ./lives { Life, TestId }
 
@@ -9,6 +10,14 @@ pub data WorkerLife { process: Process, life: Life }
 pub data History { names: List<Text>, lives: List<WorkerLife> }
 
 pub fn History.name(self, test: TestId) -> Str { @names[test] }
+
+pub fn History.find_test(self, name: Str) -> TestId? {
+  TestId(try @names.find_where(each => each == name))
+}
+
+pub fn Process.label(self) -> Text {
+  printf.replace_control_chars("build {@build}, worker {@worker}, pid {@pid}")
+}
 
 // Why a line can't be taken at its word.
 pub type Damage = malformed(events.Malformed) | gap(lives.Gap) | torn | repeated_process
