@@ -1,0 +1,131 @@
+// Counts how a test's runs ended with and without another test before them. Every count in a
+// report comes from here.
+import ./history { History }
+import ./lives { Outcome, Run, TestId }
+
+// Where a run is: a position in the history's lives, and a position in that life's runs.
+pub data Place { life: Size, at: Size }
+
+pub spec fn is_run_of(history: History, place: Place, test: Int) -> Bool {
+  place.life < history.lives.size
+    and place.at < history.lives[place.life].life.runs.size
+    and history.lives[place.life].life.runs[place.at].test == test
+}
+
+spec fn precedes(a: Place, b: Place) -> Bool {
+  a.life < b.life or (a.life == b.life and a.at < b.at)
+}
+
+// `places` has every run of the test exactly once, and nothing else.
+pub spec fn lists_runs(history: History, test: Int, places: [Place]) -> Bool {
+  (every place in places { is_run_of(history, place, test) })
+    and (every i in 1..places.size { precedes(places[i - 1], places[i]) })
+    and (every place: Place {
+      if is_run_of(history, place, test) { places.has(place) }
+    })
+}
+
+// The same, for the runs that precede `next`.
+spec fn lists_runs_until(history: History, test: Int, places: [Place], next: Place) -> Bool {
+  (every place in places { is_run_of(history, place, test) and precedes(place, next) })
+    and (every i in 1..places.size { precedes(places[i - 1], places[i]) })
+    and (every place: Place {
+      if is_run_of(history, place, test) and precedes(place, next) { places.has(place) }
+    })
+}
+
+// Returns the places of each test's runs, indexed by TestId.
+pub fn index(history: History) -> List<List<Place>> {
+  claim result.size == history.names.size
+  claim every test_id, places in result { lists_runs(history, test_id, places) }
+
+  var by_test = List.filled(history.names.size, List<Place>())
+  for life, each in history.lives {
+    invariant every test_id, places in by_test {
+      lists_runs_until(history, test_id, places, Place { life, at: 0 })
+    }
+
+    for at, run in each.life.runs {
+      invariant every test_id, places in by_test {
+        lists_runs_until(history, test_id, places, Place { life, at })
+      }
+
+      by_test[run.test].push(Place { life, at })
+    }
+  }
+
+  by_test
+}
+
+// One run of the test under study, with the runs that came before it in its process.
+pub data Trial { life: Size, outcome: Outcome, earlier: [Run] }
+
+pub fn trials_at(history: History, places: [Place]) -> List<Trial> {
+  from history
+  claim result.size == places.size
+  claim every i, place in places {
+    result[i].life == place.life
+      and result[i].outcome == history.lives[place.life].life.runs[place.at].outcome
+      and result[i].earlier == history.lives[place.life].life.runs[..place.at]
+  }
+
+  places.map(place => {
+    runs = history.lives[place.life].life.runs[..]
+    Trial { life: place.life, outcome: runs[place.at].outcome, earlier: runs[..place.at] }
+  })
+}
+
+pub fn includes(runs: [Run], test: TestId) -> Bool {
+  claim result == any run in runs { run.test == test }
+
+  runs.any(run => run.test == test)
+}
+
+pub data Tally { failed: Int = 0, passed: Int = 0, no_ending: Int = 0, skipped: Int = 0 }
+
+pub spec fn is_tally_of(tally: Tally, trials: [Trial], is_counted: fn(Trial) -> Bool) -> Bool {
+  tally.failed == trials.count(trial => is_counted(trial) and trial.outcome == :failed)
+    and tally.passed == trials.count(trial => is_counted(trial) and trial.outcome == :passed)
+    and tally.no_ending == trials.count(trial => is_counted(trial) and trial.outcome == :no_ending)
+    and tally.skipped == trials.count(trial => is_counted(trial) and trial.outcome == :skipped)
+}
+
+fn Tally.add(edit self, outcome: Outcome) {
+  match outcome {
+    :failed => @failed += 1
+    :passed => @passed += 1
+    :no_ending => @no_ending += 1
+    :skipped => @skipped += 1
+  }
+}
+
+pub fn tally(trials: [Trial]) -> Tally {
+  claim is_tally_of(result, trials, _ => true)
+
+  var total = Tally {}
+  for trial in trials { total.add(trial.outcome) }
+  total
+}
+
+// How the trials ended when some test was among their earlier runs, and when it wasn't.
+pub data Evidence { after: Tally, without: Tally }
+
+pub spec fn is_exact(evidence: Evidence, trials: [Trial], test: TestId) -> Bool {
+  is_tally_of(evidence.after, trials, trial => includes(trial.earlier, test))
+    and is_tally_of(evidence.without, trials, trial => not includes(trial.earlier, test))
+}
+
+pub fn weigh(trials: [Trial], test: TestId) -> Evidence {
+  claim is_exact(result, trials, test)
+
+  var after = Tally {}, without = Tally {}
+  for trial in trials {
+    if includes(trial.earlier, test) {
+      after.add(trial.outcome)
+    } else {
+      without.add(trial.outcome)
+    }
+  }
+
+  Evidence { after, without }
+}
