@@ -1,0 +1,42 @@
+test "the lady tasting tea has 1 chance in 70, or 17 if she may slip once" {
+  perfect = Table { hits: 4, misses: 4, hits_with: 4, misses_with: 0 }
+  one_slip = Table { hits: 4, misses: 4, hits_with: 3, misses_with: 1 }
+  expect (perfect.ln_chance().exp() * 70.0).to_fixed(9) == "1.000000000"
+  expect (one_slip.ln_chance().exp() * 70.0).to_fixed(9) == "17.000000000"
+}
+
+// Tries every set of samples that the test could have been present in. The hits are the low bits.
+fn chance_by_counting(counts: Table) -> F64 {
+  var possible = 0, as_extreme = 0
+  for set in 0..1 << (counts.hits + counts.misses) {
+    if u64(set).count_ones() != counts.hits_with + counts.misses_with { continue }
+    possible += 1
+    as_extreme += Int(u64(set % (1 << counts.hits)).count_ones() >= counts.hits_with)
+  }
+
+  F64(as_extreme) / F64(possible)
+}
+
+test "every small table agrees with counting the possibilities" {
+  hits = each(0..=5)
+  misses = each(0..=6)
+  for hits_with in 0..=hits {
+    for misses_with in 0..=misses {
+      counts = Table { hits, misses, hits_with, misses_with }
+      if counts.leans_to_hits() {
+        expect (counts.ln_chance().exp() - chance_by_counting(counts)).abs() < 1e-12
+      }
+    }
+  }
+}
+
+test "a test that's always present, or as often in both, leans nowhere" {
+  expect not Table { hits: 3, misses: 9, hits_with: 3, misses_with: 9 }.leans_to_hits()
+  expect not Table { hits: 3, misses: 9, hits_with: 1, misses_with: 3 }.leans_to_hits()
+}
+
+test "chances too small for a float can still be compared" {
+  clear = Table { hits: 5000, misses: 5000, hits_with: 5000, misses_with: 0 }
+  less_clear = Table { ..clear, misses_with: 1 }
+  expect -7000.0 < clear.ln_chance() < less_clear.ln_chance() < -6900.0
+}
