@@ -1,0 +1,208 @@
+// Works out, for each test that went wrong, which earlier tests to suspect.
+import parallel
+import ./evidence { Evidence, Place, Tally, Trial, includes }
+import ./history { History }
+import ./leads
+import ./lives { Outcome, Run, TestId }
+
+pub data Settings { no_ending_fails: Bool = false, max_alternatives: Size = 2 }
+
+// What a run says about a test.
+pub type Verdict = failure | pass | neither
+
+pub fn Settings.verdict(self, outcome: Outcome) -> Verdict {
+  claim (result == :pass) == (outcome == :passed)
+  claim (result == :failure) == (outcome == :failed or (outcome == :no_ending and @no_ending_fails))
+
+  match outcome {
+    :passed => :pass
+    :failed => :failure
+    :no_ending => if @no_ending_fails { :failure } else { :neither }
+    :skipped => :neither
+  }
+}
+
+pub fn Settings.failures(self, tally: Tally) -> Int {
+  tally.failed + if @no_ending_fails { tally.no_ending } else { 0 }
+}
+
+// A test that's named as a suspect or as a cleaner.
+pub data Accusation {
+  test: TestId,
+  is_strong: Bool,
+  evidence: Evidence,
+  runs_for: Int,
+  runs_against: Int,
+}
+
+// Tests that explain much the same runs, best first, and how many more were left off the list.
+pub data Ranking { listed: List<Accusation>, unlisted: Int }
+
+pub data Cause { suspects: Ranking }
+
+// `unexplained` counts the runs that came after no cause's first suspect.
+pub data Finding { test: TestId, total: Tally, causes: List<Cause>, unexplained: Tally }
+
+// A run speaks for an accusation if it had the `effect` after the test, or the opposite without it.
+spec fn is_for(trial: Trial, test: TestId, effect: Verdict, settings: Settings) -> Bool {
+  settings.verdict(trial.outcome) != :neither
+    and (settings.verdict(trial.outcome) == effect) == includes(trial.earlier, test)
+}
+
+spec fn has_exact_counts(
+  accusation: Accusation,
+  trials: [Trial],
+  effect: Verdict,
+  settings: Settings,
+) -> Bool {
+  evidence.is_exact(accusation.evidence, trials, accusation.test)
+    and accusation.runs_for
+      == trials.count(trial => is_for(trial, accusation.test, effect, settings))
+    and accusation.runs_against == trials.count(trial => {
+      settings.verdict(trial.outcome) != :neither
+        and not is_for(trial, accusation.test, effect, settings)
+    })
+}
+
+fn accuse(lead: leads.Lead, trials: [Trial], effect: Verdict, settings: Settings) -> Accusation {
+  require effect != :neither
+  claim result.test == lead.test and has_exact_counts(result, trials, effect, settings)
+
+  counts = evidence.weigh(trials, lead.test)
+  for_failure = settings.failures(counts.after) + counts.without.passed
+  for_pass = counts.after.passed + settings.failures(counts.without)
+  (runs_for, runs_against) = if effect == :failure {
+    (for_failure, for_pass)
+  } else {
+    (for_pass, for_failure)
+  }
+
+  Accusation {
+    test: lead.test,
+    is_strong: lead.is_strong,
+    evidence: counts,
+    runs_for,
+    runs_against,
+  }
+}
+
+spec fn has_witness(test: TestId, trials: [Trial], effect: Verdict, settings: Settings) -> Bool {
+  any trial in trials {
+    settings.verdict(trial.outcome) == effect and includes(trial.earlier, test)
+  }
+}
+
+// Retries in one process that end the same way are one sample, or a single failure that was
+// retried a few times would look like strong evidence.
+fn samples_of(trials: [Trial], effect: Verdict, settings: Settings) -> leads.Samples {
+  claim every runs in result.hits {
+    any trial in trials {
+      settings.verdict(trial.outcome) == effect and trial.earlier == runs
+    }
+  }
+
+  var hits = List<[Run]>(), misses = List<[Run]>(), previous: (Size, Verdict)? = none
+  for trial in trials {
+    verdict = settings.verdict(trial.outcome)
+    if verdict == :neither or previous == (trial.life, verdict) { continue }
+    previous = (trial.life, verdict)
+    if verdict == effect { hits.push(trial.earlier) } else { misses.push(trial.earlier) }
+  }
+
+  leads.Samples { hits, misses }
+}
+
+// Ranks the tests after which the studied test's trials tend to have the `effect`.
+fn rank(
+  names: [Text],
+  studied: TestId,
+  trials: [Trial],
+  effect: Verdict,
+  settings: Settings,
+) -> List<Ranking> {
+  require effect != :neither
+  claim every ranking in result {
+    every accusation in ranking.listed {
+      has_witness(accusation.test, trials, effect, settings)
+        and has_exact_counts(accusation, trials, effect, settings)
+    }
+  }
+
+  samples = samples_of(trials, effect, settings)
+  leads.search(samples, names, studied).map(group => {
+    alternatives = group.alternatives.first_items(settings.max_alternatives)
+    Ranking {
+      listed: ([group.best] + alternatives).map(lead => accuse(lead, trials, effect, settings)),
+      unlisted: group.alternatives.size - alternatives.size,
+    }
+  })
+}
+
+// In some one life, `suspect` ran and later `victim` went wrong.
+spec fn ran_before_a_failure(history: History, suspect: TestId, victim: TestId) -> Bool {
+  any place: Place {
+    evidence.is_run_of(history, place, victim)
+      and history.lives[place.life].life.runs[place.at].outcome is :failed | :no_ending
+      and includes(history.lives[place.life].life.runs[..place.at], suspect)
+  }
+}
+
+fn investigate(history: History, victim: TestId, places: [Place], settings: Settings) -> Finding {
+  proved require evidence.lists_runs(history, victim, places)
+  claim result.test == victim
+  claim evidence.is_tally_of(result.total, evidence.trials_at(history, places), _ => true)
+  claim every cause in result.causes {
+    every suspect in cause.suspects.listed {
+      ran_before_a_failure(history, suspect.test, victim)
+        and has_exact_counts(suspect, evidence.trials_at(history, places), :failure, settings)
+    }
+  }
+
+  trials = evidence.trials_at(history, places)
+  causes =
+    rank(history.names, victim, trials, :failure, settings).map(suspects => Cause { suspects })
+  unexplained = trials.filter(trial => {
+    not causes.any(cause => includes(trial.earlier, cause.suspects.listed[0].test))
+  })
+
+  Finding {
+    test: victim,
+    total: evidence.tally(trials),
+    causes,
+    unexplained: evidence.tally(unexplained),
+  }
+}
+
+fn went_wrong(history: History, places: [Place]) -> Bool {
+  evidence.trials_at(history, places).any(trial => trial.outcome is :failed | :no_ending)
+}
+
+// Tests with a strong suspect come first, and then those with a weak one.
+fn Finding.priority(self) -> Int {
+  cause = @causes.first() else return 2
+  if cause.suspects.listed[0].is_strong { 0 } else { 1 }
+}
+
+// Investigates the chosen test, or else every test that ever failed or had no ending.
+pub fn find(history: History, chosen: TestId?, settings: Settings) -> List<Finding> {
+  places = evidence.index(history)
+  if chosen is some(victim) {
+    return [investigate(history, victim, places[victim], settings)]
+  }
+
+  var findings = parallel
+    .filled_by(places.size, id => {
+      if went_wrong(history, places[id]) {
+        some(investigate(history, TestId(id), places[id], settings))
+      } else {
+        none
+      }
+    })
+    .filter_map(finding => finding)
+
+  findings.sort_by(finding => {
+    (finding.priority(), -settings.failures(finding.total), history.name(finding.test))
+  })
+
+  findings
+}

@@ -1,0 +1,60 @@
+import ./examples { history_of, id }
+
+fn finding_for_v(history: History, settings: Settings = Settings {}) -> Finding {
+  find(history, id(history, "v"), settings)[0]
+}
+
+// Shows each listed test with its runs for and against, as in "p 5-1".
+fn Ranking.shown(self, history: History) -> Text {
+  @listed.map(each => "{history.name(each.test)} {each.runs_for}-{each.runs_against}").join(", ")
+}
+
+fn suspects(builds: [Str], settings: Settings = Settings {}) -> List<Text> {
+  history = history_of(builds)
+  finding_for_v(history, settings).causes.map(cause => cause.suspects.shown(history))
+}
+
+test "a suspect has its runs for and against" {
+  expect suspects(["p v!", "p v!", "p v!", "p v", "v", "v p", "v", "v!", "p v~"]) == ["p 6-2"]
+}
+
+test "a test that only ran before a restart, or later, or elsewhere isn't suspected" {
+  expect suspects([each("p | v!", "p? v!", "v! p", "v!"), "p", "v"]).is_empty()
+}
+
+test "a run with no ending is neither for nor against, unless it's taken as a failure" {
+  builds: List<Str> = ["p v!", "p v?", "v?", "v", "v", "v"]
+  expect suspects(builds) == ["p 4-0"]
+  expect suspects(builds, Settings { no_ending_fails: true }) == ["p 5-1"]
+}
+
+test "a run with no ending is never the pass that a failure is compared with" {
+  expect suspects(["p v!", "v?"], Settings { no_ending_fails: each(false, true) }).is_empty()
+}
+
+test "retries of one failure are all counted, but don't make strong evidence" {
+  history = history_of(List.filled(9, "v"[..]) + ["p v! v! v! v! v!"])
+  suspect = finding_for_v(history).causes[0].suspects.listed[0]
+  expect suspect.evidence.after.failed == 5 and not suspect.is_strong
+}
+
+test "alternatives past the limit are counted" {
+  history = history_of(["a b c d v!", "v"])
+  ranking = finding_for_v(history, Settings { max_alternatives: 1 }).causes[0].suspects
+  expect ranking.shown(history) == "a 2-0, b 2-0" and ranking.unlisted == 2
+}
+
+test "the runs that no cause explains are counted" {
+  builds = List.filled(9, ["p v!"[..], "q v!", "v", "v"]).flat_map(four => copy four[..]) + ["v!"]
+  expect suspects(builds) == ["p 27-10", "q 27-10"]
+  expect finding_for_v(history_of(builds)).unexplained == Tally { failed: 1, passed: 18 }
+}
+
+test "the tests that went wrong are listed, with the best explained first" {
+  builds = List.filled(9, "p strong!"[..])
+    + List.filled(9, "strong"[..])
+    + ["p weak!", "weak", "broken!", "broken!", "dies?", "skips~"]
+  history = history_of(builds)
+  expect find(history, none, Settings {}).map(finding => history.name(finding.test))
+    == ["strong", "weak", "broken", "dies"]
+}
