@@ -1,17 +1,26 @@
 import cli
 import io
+import ./findings
 import ./history { History }
 import ./lives { TestId }
 import ./logs
+import ./report
 import ./timeline
 
 // Finds earlier tests that seem to make later ones fail. Each LOG is a file, a folder of them, or -
 // for standard input. It reads the lines that have `@ranbefore BUILD WORKER PID EVENT`, where EVENT
 // is boot, start TEST, pass TEST, fail TEST, skip TEST, exit or crash.
 type Command =
-  | lives(log: Logs, LivesOptions)  // list what each worker process ran, in order
+  | suspects(log: Logs, SuspectsOptions)  // rank the suspects for each test that went wrong
+  | lives(log: Logs, LivesOptions)        // list what each worker process ran, in order
 
 type Logs = List<cli.FileOrDash> where it.size > 0
+
+data SuspectsOptions {
+  test: Text?,             // only the suspects for this test
+  alternatives: Size = 2,  // how many tests with much the same evidence to list beside the best
+  no_ending_fails: Bool,   // count a run with no ending as a failure
+}
 
 data LivesOptions {
   build: Text?,   // only this build
@@ -20,6 +29,7 @@ data LivesOptions {
 }
 
 Command is cli.Cli
+SuspectsOptions is cli.Cli { test as "--test NAME" }
 
 LivesOptions is cli.Cli {
   build as "--build NAME", worker as "--worker NAME", test as "--test NAME"
@@ -45,6 +55,20 @@ fn chosen_test(history: History, option: Text?) -> TestId? {
   history.find_test(name) else fail Refusal { message: "the logs have no test named {name}" }
 }
 
+fn list_suspects(history: History, options: SuspectsOptions) {
+  settings = findings.Settings {
+    no_ending_fails: options.no_ending_fails,
+    max_alternatives: options.alternatives,
+  }
+
+  found = findings.find(history, chosen_test(history, options.test), settings)
+  io.with_stdout(add => {
+    add(report.summary(history))
+    if found.is_empty() { add("No test failed or was left without an ending.\n") }
+    for finding in found { add(report.describe(history, finding, settings)) }
+  })
+}
+
 fn list_lives(history: History, options: LivesOptions) {
   test = chosen_test(history, options.test)
   filter = timeline.Filter { build: options.build, worker: options.worker, test }
@@ -55,9 +79,15 @@ fn list_lives(history: History, options: LivesOptions) {
 }
 
 fn run(command: Command) -> u8 {
-  :lives(sources, options) = command
-  loaded = load(sources)
-  list_lives(loaded.history, options)
+  loaded = match command {
+    :suspects(sources, _) | :lives(sources, _) => load(sources)
+  }
+
+  match command {
+    :suspects(_, options) => list_suspects(loaded.history, options)
+    :lives(_, options) => list_lives(loaded.history, options)
+  }
+
   if loaded.damaged_lines > 0 { exit_damaged } else { 0 }
 }
 

@@ -1,5 +1,6 @@
 // These tests run the real main on a simulated machine.
 import server/scenarios { CommandResult, run_command, write_file }
+import ./examples { log_of }
 
 const crash_log = """
   collecting tests
@@ -86,5 +87,78 @@ test "input that can't be used is refused" with scenarios {
     expect run_command("lives empty.log")
       == refusal("the logs show no worker process (--help says which lines are read)")
     expect run_command("lives").exit_code == 2
+  })
+}
+
+// Returns the lines of the report after its summary.
+fn suspects(builds: [Str], options: Str = "") -> Text {
+  ran = run_command("suspects - {options}", input: log_of(builds))
+  expect ran.exit_code == 0 and ran.stderr == ""
+  ran.stdout.lines()[2..].join("\n")
+}
+
+test "a report shows each suspect's counts" with scenarios {
+  with_tool(() => {
+    log = log_of(["p q v!", "p q v?", "v | v~", "v p"])
+    expect run_command("suspects - --alternatives 0", input: log).stdout == """
+      Read 4 builds, 5 worker processes and 10 test runs.
+
+      v: 1 failed, 2 passed, 1 no ending, 1 skipped
+        suspect 1: p
+          weak evidence, may be chance: 3 for, 0 against
+          after it    1 failed  0 passed  1 no ending  0 skipped
+          without it  0 failed  2 passed  0 no ending  1 skipped
+        or else 1 more test with much the same evidence (see --alternatives)
+
+      """
+  })
+}
+
+test "separate causes are numbered, and alternatives follow them" with scenarios {
+  with_tool(() => {
+    builds = List.filled(10, "p v!"[..]) + List.filled(6, "q r v!"[..]) + List.filled(20, "v"[..])
+    expect suspects(builds) == """
+      v: 16 failed, 20 passed
+        suspect 1: p
+          strong evidence: 30 for, 6 against
+          after it    10 failed   0 passed
+          without it   6 failed  20 passed
+        suspect 2: q
+          strong evidence: 26 for, 10 against
+          after it     6 failed   0 passed
+          without it  10 failed  20 passed
+        or else: r
+          strong evidence: 26 for, 10 against
+          after it     6 failed   0 passed
+          without it  10 failed  20 passed
+        without any numbered suspect: 0 failed, 20 passed
+      """
+  })
+}
+
+test "a report says why a test has no suspect" with scenarios {
+  with_tool(() => {
+    expect suspects(["p v!"])
+      .ends_with("no suspect: it never passed, so there's nothing to compare")
+    expect suspects(["v!", "p v"])
+      .ends_with("no suspect: no earlier test is linked to its failures")
+    expect suspects(["p v!"], "--test p") == "p: 0 failed, 1 passed\n  no suspect: it never failed"
+    expect suspects(["p v?", "v"]).ends_with("add --no-ending-fails)")
+    expect suspects(["p v?", "v"], "--no-ending-fails").contains("suspect 1: p")
+    expect run_command("suspects -", input: log_of(["v"])).stdout
+      .ends_with("No test failed or was left without an ending.\n")
+  })
+}
+
+test "a report on hostile names has no control codes" with scenarios {
+  with_tool(() => {
+    expect not suspects(["p\u{1b} v\u{1b}!", "v\u{1b}"]).contains("\u{1b}")
+  })
+}
+
+test "a copy of a log doesn't add to the counts" with scenarios {
+  with_tool(() => {
+    twice = run_command("suspects logs logs")
+    expect twice.stdout == run_command("suspects logs").stdout and twice.exit_code == 1
   })
 }

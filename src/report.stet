@@ -1,0 +1,94 @@
+// Writes the findings as text for people.
+import printf
+import unicode
+import ./evidence { Tally }
+import ./findings { Accusation, Finding, Ranking, Settings }
+import ./history { History }
+import ./lives { TestId }
+
+pub fn summary(history: History) -> Text {
+  builds = Set.of(history.lives.map(each => each.process.build[..])).size
+  runs = history.lives.sum(each => each.life.runs.size)
+  "Read {builds.with_noun("build", "builds")}, "
+    + "{history.lives.size.with_noun("worker process", "worker processes")} "
+    + "and {runs.with_noun("test run", "test runs")}.\n"
+}
+
+fn safe_name(history: History, test: TestId) -> Text {
+  printf.replace_control_chars(history.name(test))
+}
+
+fn indented(text: Str, width: Size) -> Text {
+  text.lines().map(line => "{" ".repeat(width)}{line}\n").join("")
+}
+
+// A column that's 0 for all of a test's runs is left out, apart from failed and passed.
+fn cells(tally: Tally, total: Tally) -> List<Text> {
+  var row: List<Text> = ["{tally.failed} failed", "{tally.passed} passed"]
+  if total.no_ending > 0 { row.push("{tally.no_ending} no ending") }
+  if total.skipped > 0 { row.push("{tally.skipped} skipped") }
+  row
+}
+
+// The words for each kind of accusation.
+table Role | after: Str | without: Str {
+  suspect  | "after it" | "without it"
+}
+
+fn evidence_text(accusation: Accusation, role: Role, total: Tally) -> Text {
+  strength = if accusation.is_strong { "strong evidence" } else { "weak evidence, may be chance" }
+  rows: List<List<Text>> = [
+    ["{role.after}"] + cells(accusation.evidence.after, total),
+    ["{role.without}"] + cells(accusation.evidence.without, total),
+  ]
+
+  "{strength}: {accusation.runs_for} for, {accusation.runs_against} against\n"
+    + unicode.format_table(rows, [:left, :right, :right, :right, :right])
+}
+
+fn ranking_text(history: History, ranking: Ranking, number: Int, role: Role, total: Tally) -> Text {
+  var text = ""
+  for at, accusation in ranking.listed {
+    heading = if at == 0 { "{role.name} {number}" } else { "or else" }
+    text.add("{heading}: {safe_name(history, accusation.test)}\n")
+    text.add(indented(evidence_text(accusation, role, total), 2))
+  }
+
+  if ranking.unlisted > 0 {
+    more = ranking.unlisted.with_noun("more test", "more tests")
+    text.add("or else {more} with much the same evidence (see --alternatives)\n")
+  }
+
+  text
+}
+
+fn why_no_suspect(total: Tally, settings: Settings) -> Str {
+  if settings.failures(total) == 0 and total.no_ending > 0 {
+    "it never failed (to count a run with no ending as a failure, add --no-ending-fails)"
+  } else if settings.failures(total) == 0 {
+    "it never failed"
+  } else if total.passed == 0 {
+    "it never passed, so there's nothing to compare"
+  } else {
+    "no earlier test is linked to its failures"
+  }
+}
+
+pub fn describe(history: History, finding: Finding, settings: Settings) -> Text {
+  total = finding.total
+  var text = "\n{safe_name(history, finding.test)}: {cells(total, total).join(", ")}\n"
+  if finding.causes.is_empty() {
+    return text + "  no suspect: {why_no_suspect(total, settings)}\n"
+  }
+
+  for at, cause in finding.causes {
+    text.add(indented(ranking_text(history, cause.suspects, at + 1, :suspect, total), 2))
+  }
+
+  // With one cause, this would repeat its second row.
+  if finding.causes.size > 1 {
+    text.add("  without any numbered suspect: {cells(finding.unexplained, total).join(", ")}\n")
+  }
+
+  text
+}
