@@ -81,6 +81,36 @@ pub fn includes(runs: [Run], test: TestId) -> Bool {
   runs.any(run => run.test == test)
 }
 
+// `between` is what follows the test's last run in `runs`.
+pub spec fn follows_last(between: [Run], runs: [Run], test: TestId) -> Bool {
+  between.size < runs.size
+    and runs[runs.size - between.size - 1].test == test
+    and between == runs[runs.size - between.size..]
+    and not includes(between, test)
+}
+
+fn runs_since(runs: [Run], test: TestId) -> [Run] {
+  require includes(runs, test)
+  claim follows_last(result, runs, test)
+
+  last = runs.find_last_where(run => run.test == test) else panic("the test is among the runs")
+  runs[last + 1..]
+}
+
+// Keeps the trials that came after the suspect, each with only what ran since. A cleaner is no use
+// before the suspect, or if the suspect ran again after it.
+pub fn trials_since(trials: [Trial], suspect: TestId) -> List<Trial> {
+  spec after = trials.filter(trial => includes(trial.earlier, suspect))
+  claim result.size == after.size
+  claim every i, trial in result {
+    trial.outcome == after[i].outcome and follows_last(trial.earlier, after[i].earlier, suspect)
+  }
+
+  trials
+    .filter(trial => includes(trial.earlier, suspect))
+    .map(trial => Trial { ..trial, earlier: runs_since(trial.earlier, suspect) })
+}
+
 pub data Tally { failed: Int = 0, passed: Int = 0, no_ending: Int = 0, skipped: Int = 0 }
 
 pub spec fn is_tally_of(tally: Tally, trials: [Trial], is_counted: fn(Trial) -> Bool) -> Bool {

@@ -36,9 +36,14 @@ pub data Accusation {
 }
 
 // Tests that explain much the same runs, best first, and how many more were left off the list.
-pub data Ranking { listed: List<Accusation>, unlisted: Int }
+pub data Ranking { listed: List<Accusation>, unlisted: Int } where listed.size > 0
 
-pub data Cause { suspects: Ranking }
+pub fn Ranking.best(self) -> Accusation { @listed[0] }
+
+// The cleaners are those of the first suspect.
+pub data Cause { suspects: Ranking, cleaners: List<Ranking> }
+
+pub fn Cause.suspect(self) -> TestId { @suspects.best().test }
 
 // `unexplained` counts the runs that came after no cause's first suspect.
 pub data Finding { test: TestId, total: Tally, causes: List<Cause>, unexplained: Tally }
@@ -147,6 +152,38 @@ spec fn ran_before_a_failure(history: History, suspect: TestId, victim: TestId) 
   }
 }
 
+// In some one life, `suspect` ran, then `cleaner` did, and then `victim` passed.
+spec fn ran_between(history: History, suspect: TestId, cleaner: TestId, victim: TestId) -> Bool {
+  any place: Place {
+    evidence.is_run_of(history, place, victim)
+      and history.lives[place.life].life.runs[place.at].outcome == :passed
+      and is_in_order(history.lives[place.life].life.runs[..place.at], suspect, cleaner)
+  }
+}
+
+spec fn is_in_order(runs: [Run], first: TestId, second: TestId) -> Bool {
+  any at, run in runs { run.test == first and includes(runs[at + 1..], second) }
+}
+
+fn find_cleaners(
+  names: [Text],
+  victim: TestId,
+  trials: [Trial],
+  suspect: TestId,
+  settings: Settings,
+) -> List<Ranking> {
+  claim every ranking in result {
+    every cleaner in ranking.listed {
+      has_exact_counts(cleaner, evidence.trials_since(trials, suspect), :pass, settings)
+        and any trial in trials {
+          trial.outcome == :passed and is_in_order(trial.earlier, suspect, cleaner.test)
+        }
+    }
+  }
+
+  rank(names, victim, evidence.trials_since(trials, suspect), :pass, settings)
+}
+
 fn investigate(history: History, victim: TestId, places: [Place], settings: Settings) -> Finding {
   proved require evidence.lists_runs(history, victim, places)
   claim result.test == victim
@@ -158,11 +195,28 @@ fn investigate(history: History, victim: TestId, places: [Place], settings: Sett
     }
   }
 
+  claim every cause in result.causes {
+    every ranking in cause.cleaners {
+      every cleaner in ranking.listed {
+        ran_between(history, cause.suspect(), cleaner.test, victim)
+          and has_exact_counts(
+            cleaner,
+            evidence.trials_since(evidence.trials_at(history, places), cause.suspect()),
+            :pass,
+            settings,
+          )
+      }
+    }
+  }
+
   trials = evidence.trials_at(history, places)
-  causes =
-    rank(history.names, victim, trials, :failure, settings).map(suspects => Cause { suspects })
+  causes = rank(history.names, victim, trials, :failure, settings).map(suspects => {
+    cleaners = find_cleaners(history.names, victim, trials, suspects.best().test, settings)
+    Cause { suspects, cleaners }
+  })
+
   unexplained = trials.filter(trial => {
-    not causes.any(cause => includes(trial.earlier, cause.suspects.listed[0].test))
+    not causes.any(cause => includes(trial.earlier, cause.suspect()))
   })
 
   Finding {
@@ -180,7 +234,7 @@ fn went_wrong(history: History, places: [Place]) -> Bool {
 // Tests with a strong suspect come first, and then those with a weak one.
 fn Finding.priority(self) -> Int {
   cause = @causes.first() else return 2
-  if cause.suspects.listed[0].is_strong { 0 } else { 1 }
+  if cause.suspects.best().is_strong { 0 } else { 1 }
 }
 
 // Investigates the chosen test, or else every test that ever failed or had no ending.

@@ -58,3 +58,28 @@ test "the tests that went wrong are listed, with the best explained first" {
   expect find(history, none, Settings {}).map(finding => history.name(finding.test))
     == ["strong", "weak", "broken", "dies"]
 }
+
+fn cleaners(builds: [Str]) -> List<Text> {
+  history = history_of(builds + List.filled(20, "c v"[..]))
+  cause = finding_for_v(history).causes[0]
+  expect history.name(cause.suspect()) == "p"
+  cause.cleaners.map(ranking => ranking.shown(history))
+}
+
+test "a cleaner is judged only by the runs that came after the suspect" {
+  expect cleaners(["p v!", "p v!", "p v!", "p c v", "p c v", "p c v!", "p v"]) == ["c 5-2"]
+}
+
+test "a cleaner has to come after the suspect's last run" {
+  expect cleaners(["p v!", "c p v", "p c p v"]).is_empty()
+}
+
+test "a run with no ending doesn't make a cleaner" {
+  expect cleaners(["p v!", "p c v?", "p c v~"]).is_empty()
+}
+
+test "each of two cleaners is found" {
+  builds =
+    List.filled(12, ["p v!"[..], "p v!", "p c v", "p d v", "d v"]).flat_map(five => copy five[..])
+  expect cleaners(builds) == ["c 36-12", "d 36-12"]
+}

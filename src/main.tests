@@ -162,3 +162,19 @@ test "a copy of a log doesn't add to the counts" with scenarios {
     expect twice.stdout == run_command("suspects logs").stdout and twice.exit_code == 1
   })
 }
+
+test "a cleaner is shown under its suspect" with scenarios {
+  with_tool(() => {
+    expect suspects(["p v!", "c p v!", "p c v", "c v", "v"]) == """
+      v: 2 failed, 3 passed
+        suspect 1: p
+          weak evidence, may be chance: 4 for, 1 against
+          after it    2 failed  1 passed
+          without it  0 failed  2 passed
+          cleaner 1.1: c
+            weak evidence, may be chance: 3 for, 0 against
+            with it between     0 failed  1 passed
+            without it between  2 failed  0 passed
+      """
+  })
+}

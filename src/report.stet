@@ -31,8 +31,9 @@ fn cells(tally: Tally, total: Tally) -> List<Text> {
 }
 
 // The words for each kind of accusation.
-table Role | after: Str | without: Str {
-  suspect  | "after it" | "without it"
+table Role | after: Str        | without: Str {
+  suspect  | "after it"        | "without it"
+  cleaner  | "with it between" | "without it between"
 }
 
 fn evidence_text(accusation: Accusation, role: Role, total: Tally) -> Text {
@@ -46,7 +47,7 @@ fn evidence_text(accusation: Accusation, role: Role, total: Tally) -> Text {
     + unicode.format_table(rows, [:left, :right, :right, :right, :right])
 }
 
-fn ranking_text(history: History, ranking: Ranking, number: Int, role: Role, total: Tally) -> Text {
+fn ranking_text(history: History, ranking: Ranking, number: Str, role: Role, total: Tally) -> Text {
   var text = ""
   for at, accusation in ranking.listed {
     heading = if at == 0 { "{role.name} {number}" } else { "or else" }
@@ -82,7 +83,11 @@ pub fn describe(history: History, finding: Finding, settings: Settings) -> Text 
   }
 
   for at, cause in finding.causes {
-    text.add(indented(ranking_text(history, cause.suspects, at + 1, :suspect, total), 2))
+    text.add(indented(ranking_text(history, cause.suspects, "{at + 1}", :suspect, total), 2))
+    for place, cleaners in cause.cleaners {
+      number = "{at + 1}.{place + 1}"
+      text.add(indented(ranking_text(history, cleaners, number, :cleaner, total), 4))
+    }
   }
 
   // With one cause, this would repeat its second row.
