@@ -4,6 +4,7 @@ import ./evidence { Evidence, Place, Tally, Trial, includes }
 import ./history { History }
 import ./leads
 import ./lives { Outcome, Run, TestId }
+import ./orderings { Ordering }
 
 pub data Settings { no_ending_fails: Bool = false, max_alternatives: Size = 2 }
 
@@ -40,13 +41,29 @@ pub data Ranking { listed: List<Accusation>, unlisted: Int } where listed.size >
 
 pub fn Ranking.best(self) -> Accusation { @listed[0] }
 
-// The cleaners are those of the first suspect.
-pub data Cause { suspects: Ranking, cleaners: List<Ranking> }
+// A failure that really happened, to replay when no short ordering brings it on.
+pub data Example { life: Size, tests_before: Size }
+
+// The cleaners and the example are those of the first suspect.
+pub data Cause {
+  suspects: Ranking,
+  cleaners: List<Ranking>,
+  orderings: List<Ordering>,
+  shortest_failure: Example,
+}
 
 pub fn Cause.suspect(self) -> TestId { @suspects.best().test }
 
 // `unexplained` counts the runs that came after no cause's first suspect.
 pub data Finding { test: TestId, total: Tally, causes: List<Cause>, unexplained: Tally }
+
+// Returns all that's worth trying. A test that fails alone has no polluter, so that comes first.
+pub fn Finding.orderings(self) -> List<Ordering> {
+  if @causes.is_empty() { return [] }
+  var all: List<Ordering> = [Ordering { purpose: :alone, tests: [@test] }]
+  for cause in @causes { all.extend(cause.orderings) }
+  all
+}
 
 // A run speaks for an accusation if it had the `effect` after the test, or the opposite without it.
 spec fn is_for(trial: Trial, test: TestId, effect: Verdict, settings: Settings) -> Bool {
@@ -184,6 +201,30 @@ fn find_cleaners(
   rank(names, victim, evidence.trials_since(trials, suspect), :pass, settings)
 }
 
+fn cause_of(
+  victim: TestId,
+  trials: [Trial],
+  take suspects: Ranking,
+  take cleaners: List<Ranking>,
+  settings: Settings,
+) -> Cause {
+  claim result.suspects == old suspects and result.cleaners == old cleaners
+
+  failures = trials
+    .filter(trial => settings.verdict(trial.outcome) == :failure)
+    .filter(trial => includes(trial.earlier, suspects.best().test))
+    .sorted_by(trial => trial.earlier.size)
+  shortest = failures.first() else panic("a suspect ran before some failure")
+  suspect_ids = suspects.listed.map(each => each.test)
+  cleaner_ids = cleaners.flat_map(ranking => ranking.listed.map(each => each.test))
+  Cause {
+    orderings: orderings.for_cause(victim, suspect_ids, cleaner_ids, failures),
+    shortest_failure: Example { life: shortest.life, tests_before: shortest.earlier.size },
+    suspects,
+    cleaners,
+  }
+}
+
 fn investigate(history: History, victim: TestId, places: [Place], settings: Settings) -> Finding {
   proved require evidence.lists_runs(history, victim, places)
   claim result.test == victim
@@ -212,7 +253,7 @@ fn investigate(history: History, victim: TestId, places: [Place], settings: Sett
   trials = evidence.trials_at(history, places)
   causes = rank(history.names, victim, trials, :failure, settings).map(suspects => {
     cleaners = find_cleaners(history.names, victim, trials, suspects.best().test, settings)
-    Cause { suspects, cleaners }
+    cause_of(victim, trials, suspects, cleaners, settings)
   })
 
   unexplained = trials.filter(trial => {

@@ -83,3 +83,25 @@ test "each of two cleaners is found" {
     List.filled(12, ["p v!"[..], "p v!", "p c v", "p d v", "d v"]).flat_map(five => copy five[..])
   expect cleaners(builds) == ["c 36-12", "d 36-12"]
 }
+
+fn orderings_for(builds: [Str]) -> List<Text> {
+  history = history_of(builds)
+  finding_for_v(history).orderings().map(ordering => {
+    "{ordering.purpose}: {ordering.tests.map(test => history.name(test)).join(" ")}"
+  })
+}
+
+test "a failure that needs two earlier tests gets an ordering with both, as they ran" {
+  builds = List.filled(9, "b v"[..]) + ["x a y b v!", "b z b a v!", "b a z v! v!"]
+  expect orderings_for(builds) == ["alone: v", "suspect: a v", "suspect: z v", "accomplices: b a v"]
+}
+
+test "an ordering of more than 8 tests isn't proposed" {
+  expect orderings_for(["a b c d e f g v!", "v"]).last() == "accomplices: a b c d e f g v"
+  expect orderings_for(["a b c d e f g h v!", "v"]).last() == "suspect: c v"
+}
+
+test "the example is the earliest failure in its process, of those after the suspect" {
+  history = history_of(["x p y v!", "v!", "p z v!", "p v", "v", "x y z v", "x y z v", "p p p v!"])
+  expect finding_for_v(history).causes[0].shortest_failure == Example { life: 2, tests_before: 2 }
+}

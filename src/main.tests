@@ -109,6 +109,11 @@ test "a report shows each suspect's counts" with scenarios {
           after it    1 failed  0 passed  1 no ending  0 skipped
           without it  0 failed  2 passed  0 no ending  1 skipped
         or else 1 more test with much the same evidence (see --alternatives)
+        orderings to try, each in a new process:
+          passes alone?       v
+          fails?              p v
+          or only with help?  p q v
+        shortest failure after suspect 1: run 3 of build 1, worker gw0, pid 41
 
       """
   })
@@ -132,6 +137,14 @@ test "separate causes are numbered, and alternatives follow them" with scenarios
           after it     6 failed   0 passed
           without it  10 failed  20 passed
         without any numbered suspect: 0 failed, 20 passed
+        orderings to try, each in a new process:
+          passes alone?       v
+          fails?              p v
+          fails?              q v
+          fails?              r v
+          or only with help?  q r v
+        shortest failure after suspect 1: run 2 of build 1, worker gw0, pid 41
+        shortest failure after suspect 2: run 3 of build 11, worker gw0, pid 41
       """
   })
 }
@@ -175,6 +188,17 @@ test "a cleaner is shown under its suspect" with scenarios {
             weak evidence, may be chance: 3 for, 0 against
             with it between     0 failed  1 passed
             without it between  2 failed  0 passed
+        orderings to try, each in a new process:
+          passes alone?  v
+          fails?         p v
+          passes again?  p c v
+        shortest failure after suspect 1: run 2 of build 1, worker gw0, pid 41
       """
+  })
+}
+
+test "an ordering is safe to paste into a shell" with scenarios {
+  with_tool(() => {
+    expect suspects(["$(p) v[1]!", "v[1]"]).contains("  '$(p)' 'v[1]'\n")
   })
 }

@@ -1,5 +1,6 @@
 // Writes the findings as text for people.
 import printf
+import shlex
 import unicode
 import ./evidence { Tally }
 import ./findings { Accusation, Finding, Ranking, Settings }
@@ -75,6 +76,21 @@ fn why_no_suspect(total: Tally, settings: Settings) -> Str {
   }
 }
 
+// The names are quoted for a shell, so that a line can be pasted after a test runner's command.
+fn orderings_text(history: History, finding: Finding) -> Text {
+  rows: List<List<Text>> = finding.orderings().map(ordering => {
+    names = ordering.tests.map(test => shlex.quote(history.name(test)))
+    ["{ordering.purpose.question}", names.join(" ")]
+  })
+
+  "orderings to try, each in a new process:\n" + indented(unicode.format_table(rows, []), 2)
+}
+
+fn example_text(history: History, example: findings.Example) -> Text {
+  place = history.lives[example.life].process.label()
+  "run {example.tests_before + 1} of {place}"
+}
+
 pub fn describe(history: History, finding: Finding, settings: Settings) -> Text {
   total = finding.total
   var text = "\n{safe_name(history, finding.test)}: {cells(total, total).join(", ")}\n"
@@ -93,6 +109,13 @@ pub fn describe(history: History, finding: Finding, settings: Settings) -> Text 
   // With one cause, this would repeat its second row.
   if finding.causes.size > 1 {
     text.add("  without any numbered suspect: {cells(finding.unexplained, total).join(", ")}\n")
+  }
+
+  text.add(indented(orderings_text(history, finding), 2))
+  for at, cause in finding.causes {
+    text.add(
+      "  shortest failure after suspect {at + 1}: {example_text(history, cause.shortest_failure)}\n"
+    )
   }
 
   text
