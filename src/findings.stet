@@ -198,7 +198,9 @@ fn find_cleaners(
     }
   }
 
+  // Some test is always between a suspect and a few passes, so a weak lead has to fit every run.
   rank(names, victim, evidence.trials_since(trials, suspect), :pass, settings)
+    .filter(ranking => ranking.best().is_strong or ranking.best().runs_against == 0)
 }
 
 fn cause_of(

@@ -67,7 +67,13 @@ fn cleaners(builds: [Str]) -> List<Text> {
 }
 
 test "a cleaner is judged only by the runs that came after the suspect" {
-  expect cleaners(["p v!", "p v!", "p v!", "p c v", "p c v", "p c v!", "p v"]) == ["c 5-2"]
+  builds = List.filled(12, "p v!"[..]) + List.filled(9, "p c v"[..]) + ["p c v!", "p v"]
+  expect cleaners(builds) == ["c 21-2"]
+}
+
+test "a weak cleaner is only named if no run speaks against it" {
+  expect cleaners(["p v!", "p v!", "p c v"]) == ["c 3-0"]
+  expect cleaners(["p v!", "p v!", "p c v", "p v"]).is_empty()
 }
 
 test "a cleaner has to come after the suspect's last run" {

@@ -202,3 +202,10 @@ test "an ordering is safe to paste into a shell" with scenarios {
     expect suspects(["$(p) v[1]!", "v[1]"]).contains("  '$(p)' 'v[1]'\n")
   })
 }
+
+test "a cleaner comes before its suspect's alternatives" with scenarios {
+  with_tool(() => {
+    shown = suspects(["p q v!", "p q c v", "v"])
+    expect (try shown.find_bytes("cleaner 1.1: c")) < (try shown.find_bytes("or else: q"))
+  })
+}

@@ -48,12 +48,21 @@ fn evidence_text(accusation: Accusation, role: Role, total: Tally) -> Text {
     + unicode.format_table(rows, [:left, :right, :right, :right, :right])
 }
 
-fn ranking_text(history: History, ranking: Ranking, number: Str, role: Role, total: Tally) -> Text {
+// `details` are about the best test, so they go under it and before its alternatives.
+fn ranking_text(
+  history: History,
+  ranking: Ranking,
+  number: Str,
+  role: Role,
+  total: Tally,
+  details: Str = "",
+) -> Text {
   var text = ""
   for at, accusation in ranking.listed {
     heading = if at == 0 { "{role.name} {number}" } else { "or else" }
     text.add("{heading}: {safe_name(history, accusation.test)}\n")
     text.add(indented(evidence_text(accusation, role, total), 2))
+    if at == 0 { text.add(indented(details, 2)) }
   }
 
   if ranking.unlisted > 0 {
@@ -62,6 +71,15 @@ fn ranking_text(history: History, ranking: Ranking, number: Str, role: Role, tot
   }
 
   text
+}
+
+fn cause_text(history: History, cause: findings.Cause, number: Int, total: Tally) -> Text {
+  var cleaners = ""
+  for at, ranking in cause.cleaners {
+    cleaners.add(ranking_text(history, ranking, "{number}.{at + 1}", :cleaner, total))
+  }
+
+  ranking_text(history, cause.suspects, "{number}", :suspect, total, details: cleaners)
 }
 
 fn why_no_suspect(total: Tally, settings: Settings) -> Str {
@@ -99,11 +117,7 @@ pub fn describe(history: History, finding: Finding, settings: Settings) -> Text 
   }
 
   for at, cause in finding.causes {
-    text.add(indented(ranking_text(history, cause.suspects, "{at + 1}", :suspect, total), 2))
-    for place, cleaners in cause.cleaners {
-      number = "{at + 1}.{place + 1}"
-      text.add(indented(ranking_text(history, cleaners, number, :cleaner, total), 4))
-    }
+    text.add(indented(cause_text(history, cause, at + 1, total), 2))
   }
 
   // With one cause, this would repeat its second row.
