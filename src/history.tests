@@ -99,3 +99,15 @@ test "lives are rebuilt however their lines are interleaved" (
   expect shown.sorted_by(life => life.first_bytes(4)) == expected
   expect damage.is_empty()
 }
+
+test "changing one byte of a log never turns a failure or a crash into a pass" {
+  log = "@ranbefore 1 w 5 start a\n@ranbefore 1 w 5 fail a\n@ranbefore 1 w 5 start b\n"
+  for at in 0..log.size {
+    for byte in [u8(' '), '\n', '@', '1', 'a', 0, 0xff] {
+      var damaged = copy log.bytes, reader = Reader()
+      damaged[at] = byte
+      for line in damaged.split('\n') { _ = reader.add_line(line) }
+      expect reader.finish().lives.all(each => each.life.runs.all(run => run.outcome != :passed))
+    }
+  }
+}
