@@ -67,6 +67,10 @@ spec fn matches(events: [Event<TestId>], life: Life) -> Bool {
       or events.get(life.next_event()) is not some(:start(_)))
 }
 
+spec fn has_start_at(life: Life, at: Int) -> Bool {
+  (at - life.first_event) % 2 == 0 and 0 <= at - life.first_event < 2 * life.runs.size
+}
+
 fn read_life(events: [Event<TestId>], first_event: Size) -> Life {
   require first_event <= events.size
   claim result.first_event == first_event and result.next_event() <= events.size
@@ -111,7 +115,7 @@ pub fn rebuild(events: [Event<TestId>]) -> List<Life> {
   claim every i in 1..result.size { result[i - 1].next_event() <= result[i].first_event }
   claim every at, event in events {
     if event is :start(_) {
-      any life in result { life.first_event <= at < life.next_event() }
+      any life in result { has_start_at(life, at) }
     }
   }
 
