@@ -16,4 +16,26 @@
 4. Every test that started appears once in its process's life, in order, however the workers' lines
    were interleaved.
 5. A test is only called a cleaner if it ran between the suspect and a run that passed.
-6. Damage to a log is never passed over in silence.
+6. A line that's malformed or out of place is never passed over in silence.
+
+## Other rules
+- A test that started has run before later ones, even if it failed or was skipped.
+- Where a process's lines don't fit together, its life is cut there, as if it had restarted. The tests
+  before the cut then count as not having run before those after it.
+- An ending with no start isn't counted at all.
+- If a process is in several logs, only the first counts, and the others are reported as damaged. A
+  folder's logs are read in order of name, and links in it are skipped with a warning.
+- Of several events on one line, only the last is read.
+- Only the first 20 damaged lines are named, and the rest are counted.
+- A test is never its own suspect or cleaner, and nor is a test that came before every one of its runs.
+- A test's runs in one process that end the same way in a row are all counted, but weigh as one in
+  the ranking.
+- Suspects are ranked by Fisher's exact test, and ties go by name. Each numbered suspect is chosen on
+  the runs that the ones above it didn't come before, though its counts are of all the runs.
+- An alternative ("or else") is at most 20 times as likely to be chance as the test that it follows.
+- A weak suspect is only numbered if there's no strong one. A weak cleaner is only numbered if no run
+  is against it.
+- Cleaners are sought for numbered suspects alone, in what ran since the suspect's last run.
+- An ordering has at most 8 tests, and its names are quoted for a shell.
+- The report lists tests with a strong suspect first, then those with a weak one, then the rest, and
+  within each by their number of failures.
