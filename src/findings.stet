@@ -182,6 +182,12 @@ spec fn is_in_order(runs: [Run], first: TestId, second: TestId) -> Bool {
   any at, run in runs { run.test == first and includes(runs[at + 1..], second) }
 }
 
+spec fn passed_after_both(trials: [Trial], first: TestId, second: TestId) -> Bool {
+  any trial in trials {
+    trial.outcome == :passed and is_in_order(trial.earlier, first, second)
+  }
+}
+
 fn find_cleaners(
   names: [Text],
   victim: TestId,
@@ -192,15 +198,25 @@ fn find_cleaners(
   claim every ranking in result {
     every cleaner in ranking.listed {
       has_exact_counts(cleaner, evidence.trials_since(trials, suspect), :pass, settings)
-        and any trial in trials {
-          trial.outcome == :passed and is_in_order(trial.earlier, suspect, cleaner.test)
-        }
+        and passed_after_both(trials, suspect, cleaner.test)
     }
   }
 
+  since = evidence.trials_since(trials, suspect)
+  prove every later in since {
+    any trial in trials {
+      trial.outcome == later.outcome
+        and evidence.follows_last(later.earlier, trial.earlier, suspect)
+    }
+  }
+
+  rankings = rank(names, victim, since, :pass, settings)
+  prove every ranking in rankings {
+    every cleaner in ranking.listed { passed_after_both(trials, suspect, cleaner.test) }
+  }
+
   // Some test is always between a suspect and a few passes, so a weak lead has to fit every run.
-  rank(names, victim, evidence.trials_since(trials, suspect), :pass, settings)
-    .filter(ranking => ranking.best().is_strong or ranking.best().runs_against == 0)
+  rankings.filter(ranking => ranking.best().is_strong or ranking.best().runs_against == 0)
 }
 
 fn cause_of(
