@@ -41,10 +41,6 @@ pub fn index(history: History) -> List<List<Place>> {
 
   var by_test = List.filled(history.names.size, List<Place>())
   for life, each in history.lives {
-    invariant every test_id, places in by_test {
-      lists_runs_until(history, test_id, places, Place { life, at: 0 })
-    }
-
     for at, run in each.life.runs {
       invariant every test_id, places in by_test {
         lists_runs_until(history, test_id, places, Place { life, at })

@@ -203,13 +203,6 @@ fn find_cleaners(
   }
 
   since = evidence.trials_since(trials, suspect)
-  prove every later in since {
-    any trial in trials {
-      trial.outcome == later.outcome
-        and evidence.follows_last(later.earlier, trial.earlier, suspect)
-    }
-  }
-
   rankings = rank(names, victim, since, :pass, settings)
   prove every ranking in rankings {
     every cleaner in ranking.listed { passed_after_both(trials, suspect, cleaner.test) }

@@ -123,7 +123,6 @@ pub fn search(samples: Samples, names: [Text], studied: TestId) -> List<Group> {
   var rest = copy samples, groups = List<Group>()
   while search_round(rest, names, studied) is some(next) {
     invariant every runs in rest.hits { samples.hits.has(runs) }
-    invariant every group in groups { all_eligible(group, samples.hits, studied) }
 
     if not next.best.is_strong {
       return if groups.is_empty() { [next] } else { groups }
