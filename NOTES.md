@@ -27,7 +27,7 @@
   folder's logs are read in order of name, and links in it are skipped with a warning.
 - Of several events on one line, only the last is read.
 - Only the first 20 damaged lines are named, and the rest are counted.
-- A test is never its own suspect or cleaner, and nor is a test that came before every one of its runs.
+- A test is never its own suspect or cleaner. A test that came before all of its runs isn't a suspect.
 - A test's runs in one process that end the same way in a row are all counted, but weigh as one in
   the ranking.
 - Suspects are ranked by Fisher's exact test, and ties go by name. Each numbered suspect is chosen on
