@@ -15,6 +15,7 @@ pub type Event<Test> =
   | skipped(Test)
   | exit
   | crash
+  | lost  // No line says this. It stands for an event that couldn't be read.
 
 // `process` is "BUILD WORKER PID", which together tell one process from another.
 pub data Entry { process: Str, event: Event<Str> }
@@ -35,9 +36,22 @@ pub fn event_text(line: [u8]) -> [u8]? {
 }
 
 // A line has several markers when one worker wrote into the middle of another's event. Only the
-// last can be trusted, since the others may have lost the end of a test's name.
-pub fn is_torn(line: [u8]) -> Bool {
-  line.cut_bytes(marker).1 is some(rest) and rest.contains(marker)
+// last can be trusted, since the others may have lost the end of a test's name. Returns the others.
+pub fn torn_texts(line: [u8]) -> List<[u8]> {
+  var torn = List<[u8]>(), rest = line.cut_bytes(marker).1 else return []
+  while rest.cut_bytes(marker) is (text, some(later)) {
+    torn.push(text)
+    rest = later
+  }
+
+  torn
+}
+
+// Returns the first three fields of an event that's torn or malformed, if it gets past them.
+pub fn process_named(text: [u8]) -> Str? {
+  var rest = text
+  for _ in 0..3 { rest = try rest.cut(' ').1 }
+  text[..text.size - rest.size - 1].utf8()
 }
 
 fn next_field(text: Str) -> (Str, Str) {

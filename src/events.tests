@@ -28,6 +28,14 @@ test "an event is found after other output, even if that isn't text" {
 
 test "only the last event of a torn line is read" {
   line = "@ranbefore 7 gw0 41 pass te@ranbefore 7 gw1 42 boot"
-  expect is_torn(line) and event_text(line) == "7 gw1 42 boot".bytes
-  expect not is_torn("@ranbefore 7 gw1 42 boot")
+  expect torn_texts(line) == ["7 gw0 41 pass te".bytes]
+    and event_text(line) == "7 gw1 42 boot".bytes
+  expect torn_texts("..@ranbefore 7@ranbefore @ranbefore 7 gw1 42 boot") == ["7".bytes, "".bytes]
+  expect torn_texts(each("@ranbefore 7 gw1 42 boot", "collected 12 items")).is_empty()
+}
+
+test "a damaged event names a process only if its ID is known to be whole" {
+  expect process_named(each("7 gw0 41 ", "7 gw0 41 boot.", "7 gw0 41 pass a b")) == "7 gw0 41"
+  expect process_named(concat(["7 gw0 41 crash ", [u8(0xff)]])) == "7 gw0 41"
+  expect process_named(each("", "7 gw0", "7 gw0 41")) is none
 }

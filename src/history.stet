@@ -2,6 +2,7 @@
 import printf
 import ./events { Event }
 import ./lives { Life, TestId }
+import ./streams { Sorter }
 
 pub data Process { build: Text, worker: Text, pid: Text }
 pub data WorkerLife { process: Process, life: Life }
@@ -36,7 +37,7 @@ pub fn Damage.message(self) -> Str {
 pub type Reader {
   ids: Map<Text, TestId> = Map(),
   lives: List<WorkerLife> = [],
-  in_this_log: Map<Text, List<Event<TestId>>> = Map(),
+  this_log: Sorter = Sorter(),
   in_earlier_logs: Set<Text> = Set(),
   repeated_in_this_log: Set<Text> = Set(),
 }
@@ -57,6 +58,7 @@ fn Reader.numbered(edit self, event: Event<Str>) -> Event<TestId> {
     :skipped(name) => :skipped(@id_of(name))
     :exit => :exit
     :crash => :crash
+    :lost => :lost
   }
 }
 
@@ -68,30 +70,34 @@ fn Reader.add_entry(edit self, entry: events.Entry) -> Damage? {
   }
 
   event = @numbered(entry.event)
-  edit so_far = @in_this_log.get_or_insert(entry.process, [])
-  gap = lives.gap_before(event, so_far.last())
-  so_far.push(event)
-  :gap(try gap)
+  :gap(try @this_log.add(entry.process, event))
 }
 
 // Takes in the next line of the current log, and returns what's wrong with it, if anything.
 pub fn Reader.add_line(edit self, line: [u8]) -> Damage? {
-  entry = events.parse(try events.event_text(line)) catch problem { return :malformed(problem) }
+  text = try events.event_text(line)
+  torn = events.torn_texts(line)
+  for piece in torn { @this_log.add_unreadable(events.process_named(piece)) }
+  entry = events.parse(text) catch problem {
+    @this_log.add_unreadable(events.process_named(text))
+    return :malformed(problem)
+  }
+
   damage = @add_entry(entry)
-  if events.is_torn(line) { :torn } else { damage }
+  if torn.is_empty() { damage } else { :torn }
 }
 
 pub fn Reader.end_log(edit self) {
-  for key, process_events in @in_this_log {
+  for key, stream in @this_log.streams {
     [build, worker, pid] = key.split(' ').list() else panic("a process is named by three fields")
-    for life in take lives.rebuild(process_events) {
+    for life in take lives.rebuild(stream.events) {
       @lives.push(WorkerLife { process: Process { build, worker, pid }, life })
     }
 
     @in_earlier_logs.add(key)
   }
 
-  @in_this_log.clear()
+  @this_log = Sorter()
   @repeated_in_this_log.clear()
 }
 

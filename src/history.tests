@@ -48,6 +48,42 @@ test "damage is reported, and never makes a pass" {
   expect damage == [:torn, :malformed(:unknown_event), :gap(:start_is_missing)]
 }
 
+// Returns the lives of a process that runs a and then v, with these lines between the two.
+fn lives_around(between: [Str]) -> List<Text> {
+  before: List<Str> = ["1 x 6 boot", "1 w 5 start a", "1 w 5 pass a"]
+  (shown, damage) = read_logs([before + between + ["1 w 5 start v", "1 w 5 fail v"]])
+  expect damage.size == between.size
+  shown.filter(life => life.starts_with("1/w/5"))
+}
+
+test "a restart cuts a life, wherever its line is torn or runs into other output" {
+  restart = each("1 w 5 boot", "1 w 5 exit", "1 w 5 crash")
+  intruder = each("@ranbefore 1 x 6 boot", "@ranbefore ?@ranbefore 1 x 6 boot", ".", "3 tests ran")
+  for size in 0..=restart.size {
+    expect lives_around(["{restart[..size]}{intruder}"]) == ["1/w/5 a=passed", "1/w/5 v=failed"]
+  }
+}
+
+test "a restart in the middle of a torn line cuts a life" {
+  expect lives_around(["1 x 6 bo@ranbefore 1 w 5 boot@ranbefore 1 x 6 boot"]).size == 2
+}
+
+test "damage to another process's event doesn't cut a life" {
+  line = each("1 x 6 boot.", "1 x 6 bo@ranbefore 1 y 7 boot")
+  expect lives_around([line]) == ["1/w/5 a=passed v=failed"]
+}
+
+test "a test outlasts one stray, but not two, or an unreadable event of its own process" {
+  (between, expected): (List<Str>, Str) = each(
+    (["1 w"], "1/w/5 a=passed"),
+    (["1 w", "1 w"], "1/w/5 a=no_ending"),
+    (["1 w 5 boot."], "1/w/5 a=no_ending"),
+  )
+
+  start: List<Str> = ["?", "?", "1 w 5 start a"]
+  expect read_logs([start + between + ["1 w 5 pass a"]]).0 == [expected]
+}
+
 table Name {
   a
   b

@@ -52,7 +52,7 @@ fn end_of(next: Event<TestId>?) -> End {
     :exit => :exited
     :crash => :crashed
     :boot => :restarted
-    :start(_) | :passed(_) | :failed(_) | :skipped(_) => :lines_lost
+    :start(_) | :passed(_) | :failed(_) | :skipped(_) | :lost => :lines_lost
   }
 }
 
@@ -95,10 +95,10 @@ fn read_life(events: [Event<TestId>], first_event: Size) -> Life {
 pub fn rebuild(events: [Event<TestId>]) -> List<Life> {
   claim every life in result { matches(events, life) }
 
-  // A life never spans a restart.
+  // A life never spans a restart, or an unreadable event that may have been one.
   claim every life in result {
     every at in life.first_event..life.next_event() {
-      events.get(at) is not some(:boot | :exit | :crash)
+      events.get(at) is not some(:boot | :exit | :crash | :lost)
     }
   }
 
@@ -147,6 +147,6 @@ pub fn gap_before(event: Event<TestId>, previous: Event<TestId>?) -> Gap? {
     } else {
       :start_is_missing
     }
-    :boot | :exit | :crash => none
+    :boot | :exit | :crash | :lost => none
   }
 }

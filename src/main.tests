@@ -209,3 +209,15 @@ test "a cleaner comes before its suspect's alternatives" with scenarios {
     expect (try shown.find_bytes("cleaner 1.1: c")) < (try shown.find_bytes("or else: q"))
   })
 }
+
+test "no test is accused across a restart whose line is damaged" with scenarios {
+  restart = each("boot@ranbefore 1 x 6 boot", "boot.")
+  with_tool(() => {
+    events: List<Str> = ["start a", "pass a", restart, "start v", "fail v"]
+    log = events.map(event => "@ranbefore 1 w 5 {event}\n").join("") + log_of(["v"])
+    ran = run_command("suspects -", input: log)
+    expect ran.exit_code == 1 and ran.stderr.lines().size == 1 and ran.stderr.contains(":3: ")
+    expect ran.stdout.lines()[2..]
+      == ["v: 1 failed, 1 passed", "  no suspect: no earlier test is linked to its failures"]
+  })
+}
