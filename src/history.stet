@@ -83,8 +83,9 @@ pub fn Reader.add_line(edit self, line: [u8]) -> Damage? {
     return :malformed(problem)
   }
 
+  // A repeated process is only reported at its first line, so nothing may take that report's place.
   damage = @add_entry(entry)
-  if torn.is_empty() { damage } else { :torn }
+  if torn.is_empty() or damage == :repeated_process { damage } else { :torn }
 }
 
 pub fn Reader.end_log(edit self) {

@@ -39,6 +39,11 @@ test "a process that's in two logs is counted once, and reported once for each c
   expect damage == [:repeated_process, :repeated_process]
 }
 
+test "a repeated process is reported even if its first line is torn" {
+  (shown, damage) = read_logs([["1 w 5 boot"], ["1 x@ranbefore 1 w 5 start a", "1 w 5 fail a"]])
+  expect shown == ["1/w/5"] and damage == [:repeated_process]
+}
+
 test "damage is reported, and never makes a pass" {
   (shown, damage) = read_logs([
     ["1 w 5 start a", "1 w 5 pass a@ranbefore 1 x 6 start b", "1 x 6 pas", "1 x 6 pass c"],
