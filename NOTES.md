@@ -37,8 +37,9 @@
 - A test is never its own suspect or cleaner. A test that came before all of its runs isn't a suspect.
 - A test's runs in one process that end the same way in a row are all counted, but weigh as one in
   the ranking.
-- Suspects are ranked by Fisher's exact test, and ties go by name. Each numbered suspect is chosen on
-  the runs that the ones above it didn't come before, though its counts are of all the runs.
+- Suspects are ranked by Fisher's exact test, and ties go by name. Chances are compared exactly, with
+  each other and with the limits, so one of exactly 1% is weak. Each numbered suspect is chosen on the
+  runs that the ones above it didn't come before, though its counts are of all the runs.
 - An alternative ("or else") is at most 20 times as likely to be chance as the test that it follows.
 - A weak suspect is only numbered if there's no strong one. A weak cleaner is only numbered if no run
   is against it.

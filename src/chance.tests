@@ -40,3 +40,19 @@ test "chances too small for a float can still be compared" {
   less_clear = Table { ..clear, misses_with: 1 }
   expect -7000.0 < clear.ln_chance() < less_clear.ln_chance() < -6900.0
 }
+
+test "the logarithm is well within its margin of the exact chance" {
+  samples = each(10, 100, 1000, 10_000)
+  (hits, hits_with, misses_with) =
+    each((1, 1, 1), (5, 3, 2), (samples / 2, samples / 3, samples / 5))
+  chance = Chance(Table { hits, misses: samples - hits, hits_with, misses_with })
+  Fraction { numerator, denominator } = chance.counts.exact_chance()
+  exact = try numerator.to_integer().divide_to_float(denominator.to_integer())
+  expect (chance.ln - exact.ln()).abs() < chance.margin() / 10.0
+}
+
+test "large tables that mirror each other have the same chance" {
+  one = Chance(Table { hits: 2000, misses: 2000, hits_with: 1500, misses_with: 300 })
+  other = Chance(Table { hits: 2000, misses: 2000, hits_with: 1700, misses_with: 500 })
+  expect not one.exceeds(other) and not other.exceeds(one)
+}

@@ -4,15 +4,16 @@
 // The later a test runs, the more of the suite has run before it, so every innocent test is
 // somewhat linked to its failures. The search therefore works in rounds. Each one takes the best
 // lead and sets aside the samples that it was present in, and the next has to explain the rest.
-import ./chance { Table }
+import ./chance { Chance, Table }
 import ./evidence { includes }
 import ./lives { Run, TestId }
 
-// A lead is strong if luck would give one as good, among all the tests tried, less often than this.
-const strong_chance = 0.01
+// A lead is strong if luck would give one as good, among all the tests tried, less than once in
+// this many times.
+const strong_odds = 100
 
 // A lead is an alternative to its round's best if its chance is at most this many times as large.
-const alternative_ratio = 20.0
+const alternative_ratio = 20
 
 // Each sample is the runs that came before one run of the test under study.
 pub data Samples { hits: List<[Run]>, misses: List<[Run]> }
@@ -78,20 +79,34 @@ fn candidates(samples: Samples, test_count: Size, studied: TestId) -> List<Candi
   found
 }
 
-data Scored { test: TestId, ln_chance: F64 }
-
-// Scores the candidates that lean to the hits. Many have the same counts, which are scored once.
-fn score(tried: [Candidate]) -> List<Scored> {
-  claim every scored in result {
-    any each in tried { each.test == scored.test and each.counts.hits_with > 0 }
+// Returns the chances that are close to the smallest, from the smallest up. Many candidates have
+// the same counts, which are only listed once.
+fn best_chances(tried: [Candidate]) -> List<Chance> {
+  var tables = Set<Table>()
+  for each in tried {
+    if each.counts.leans_to_hits() { tables.add(each.counts) }
   }
 
-  var scores = List<Scored>(), known = Map<Table, F64>()
-  for each in tried {
-    if each.counts.leans_to_hits() {
-      ln_chance = known.get_or_insert_by(each.counts, () => each.counts.ln_chance())
-      scores.push(Scored { test: each.test, ln_chance })
-    }
+  var chances = tables.map(counts => Chance(counts)), best = chances.first() else return []
+  for each in chances {
+    if best.exceeds(each) { best = each }
+  }
+
+  chances.retain(each => not each.exceeds(best, times: alternative_ratio))
+  chances.sort_with((a, b) => b.exceeds(a))
+  chances
+}
+
+// Counts that have the same chance have the same rank. The best is 0.
+data Score { rank: Int, is_strong: Bool }
+
+// Scores the counts that are good enough to make a lead.
+fn score(tried: [Candidate]) -> Map<Table, Score> {
+  var scores = Map<Table, Score>(), rank = 0
+  chances = best_chances(tried)
+  for at, each in chances {
+    if at > 0 and each.exceeds(chances[at - 1]) { rank += 1 }
+    scores[each.counts] = Score { rank, is_strong: each.is_below_one_in(strong_odds * tried.size) }
   }
 
   scores
@@ -103,13 +118,13 @@ fn search_round(samples: Samples, names: [Text], studied: TestId) -> Group? {
 
   tried = candidates(samples, names.size, studied)
   scores = score(tried)
-  ln_close = (try scores.min_by(each => each.ln_chance)).ln_chance + alternative_ratio.ln()
-  ln_strong = (strong_chance / F64(tried.size)).ln()
-  leads = scores
-    .filter(each => each.ln_chance <= ln_close)
-    .sorted_by(each => (each.ln_chance, names[each.test][..]))
-    .map(each => Lead { test: each.test, is_strong: each.ln_chance <= ln_strong })
-  Group { best: leads[0], alternatives: leads[1..] }
+  leads = tried
+    .filter(each => each.counts.leans_to_hits() and scores.has(each.counts))
+    .map(each => (each.test, scores[each.counts]))
+    .sorted_by(((test, scored)) => (scored.rank, names[test][..]))
+    .map(((test, scored)) => Lead { test, is_strong: scored.is_strong })
+  prove every lead in leads { is_eligible(lead.test, samples.hits, studied) }
+  Group { best: try leads.first(), alternatives: leads[1..] }
 }
 
 fn Group.has(self, test: TestId) -> Bool {
