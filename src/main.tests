@@ -1,6 +1,7 @@
 // These tests run the real main on a simulated machine.
 import server/scenarios { CommandResult, run_command, write_file }
 import ./examples { log_of }
+import ./model { Source, Step }
 
 const crash_log = """
   collecting tests
@@ -219,5 +220,19 @@ test "no test is accused across a restart whose line is damaged" with scenarios 
     expect ran.exit_code == 1 and ran.stderr.lines().size == 1 and ran.stderr.contains(":3: ")
     expect ran.stdout.lines()[2..]
       == ["v: 1 failed, 1 passed", "  no suspect: no earlier test is linked to its failures"]
+  })
+}
+
+fn expect_model_agrees(steps: [(Source, Step)], no_ending_fails: Bool) {
+  for at, log in model.logs_of(steps) { write_file("model/{at}.log", log) }
+  ran = run_command(
+    "suspects model --test v {if no_ending_fails { "--no-ending-fails" } else { "" }}"
+  )
+  model.expect_report(ran.stdout, steps, no_ending_fails)
+}
+
+test "every count in a report agrees with a model" (steps: List<(Source, Step)>) with scenarios {
+  with_tool(() => {
+    for no_ending_fails in [false, true] { expect_model_agrees(steps, no_ending_fails) }
   })
 }
