@@ -229,10 +229,37 @@ fn expect_model_agrees(steps: [(Source, Step)], no_ending_fails: Bool) {
     "suspects model --test v {if no_ending_fails { "--no-ending-fails" } else { "" }}"
   )
   model.expect_report(ran.stdout, steps, no_ending_fails)
+
+  damaged = model.damaged_lines(steps)
+  named = ran.stderr.lines().filter_map(line => line.strip_prefix("ranbefore: model/"))
+  expect named.map(warning => "{warning.cut(' ').0}")
+    == damaged.first_items(20).map(((log, number)) => "{log}.log:{number}:")
+  expect ran.exit_code == if ran.stdout.is_empty() { 2 } else { u8(damaged.size > 0) }
 }
 
-test "every count in a report agrees with a model" (steps: List<(Source, Step)>) with scenarios {
+test "a report and its warnings agree with a model" (steps: List<(Source, Step)>) with scenarios {
   with_tool(() => {
     for no_ending_fails in [false, true] { expect_model_agrees(steps, no_ending_fails) }
+  })
+}
+
+test "a report with every kind of line agrees with the model" with scenarios {
+  steps: List<(Source, Step)> = [
+    (:first, :pollutes(:a)),
+    (:other_worker, :passes(:c)),
+    (:first, :stray),
+    (:other_worker, :passes(:a)),
+    (:other_worker, :die_after(:b)),
+    (:first, :pass_after(:a, :c)),
+    (:other_build, :pollutes(:b)),
+    (:other_build, :pollutes(:b)),
+    (:copy_of_first, :fail_after(:c)),
+    (:other_build, :fails_once(:v)),
+  ]
+
+  with_tool(() => {
+    expect_model_agrees(steps, no_ending_fails: each(false, true))
+    report = run_command("suspects model").stdout
+    expect report.contains("suspect 2") and report.contains("cleaner")
   })
 }

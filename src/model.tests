@@ -10,7 +10,8 @@ pub table Source | log: Int | process: Str {
   copy_of_first  | 1        | "1 w 5"
 }
 
-// A lone start or ending stands for a crash or a lost line.
+// A lone start or ending stands for a crash or a lost line. `pollutes` has enough runs to make
+// strong evidence, without which a report has only one numbered suspect.
 pub type Step =
   | passes(Name)
   | fails_once(Name)
@@ -20,8 +21,11 @@ pub type Step =
   | skips(Name)
   | lone_start(Name)
   | lone_pass(Name)
+  | pollutes(Name)
   | boot
   | crash
+  | garbled
+  | stray
 
 data Line { source: Source, word: Text, name: Text }
 
@@ -35,8 +39,12 @@ fn lines_of(source: Source, step: Step) -> List<Line> {
     :skips(name) => "start {name},skip {name}"
     :lone_start(name) => "start {name}"
     :lone_pass(name) => "pass {name}"
+    :pollutes(name) =>
+      "start {name},pass {name},start v,fail v,boot -,start v,pass v,boot -,".repeat(8) + "boot -"
     :boot => "boot -"
     :crash => "crash -"
+    :garbled => "garbled -"
+    :stray => "stray -"
   }
 
   words.split(',')
@@ -51,38 +59,93 @@ fn all_lines(steps: [(Source, Step)]) -> List<Line> {
 pub fn logs_of(steps: [(Source, Step)]) -> List<Text> {
   var logs: List<Text> = ["", ""]
   for line in all_lines(steps) {
-    logs[line.source.log].add("@ranbefore {line.source.process} {line.word} {line.name}\n")
+    event = if line.word == "stray" { "1" } else { "{line.source.process} {line.word} {line.name}" }
+    logs[line.source.log].add("@ranbefore {event}\n")
   }
 
   logs
 }
 
-// One run of v. `earlier` has a letter for each test before it, and `ending` is "" if it has none.
-data ModelRun { earlier: Text, ending: Text }
+fn Line.is_readable(self) -> Bool { @word is not "garbled" | "stray" }
+fn Line.is_ending(self) -> Bool { @word is "pass" | "fail" | "skip" }
 
-fn ends(line: Line, start: Line) -> Bool {
-  start.word == "start" and line.word is "pass" | "fail" | "skip" and line.name == start.name
+// One of a process's own lines, with its line number and the number of strays just before it.
+data OwnLine { line: Line, number: Int, strays: Int }
+
+fn own_lines(lines: [Line], source: Source) -> List<OwnLine> {
+  var own = List<OwnLine>(), strays = 0, shown = Set<Source>()
+  for at, line in lines.filter(line => line.source.log == source.log) {
+    if line.is_readable() and not is_repeated(lines, line.source) { shown.add(line.source) }
+    if line.word == "stray" or (line.word == "garbled" and not shown.has(line.source)) {
+      strays += 1
+    } else if line.source == source and shown.has(source) {
+      own.push(OwnLine { line, number: at + 1, strays })
+      strays = 0
+    }
+  }
+
+  own
 }
+
+fn is_repeated(lines: [Line], source: Source) -> Bool {
+  source == :copy_of_first and lines.any(line => line.source == :first and line.is_readable())
+}
+
+// Whether the process's line at this position ends a test that the line before it started.
+fn ends_test(own: [OwnLine], at: Int) -> Bool {
+  (some(start), some(end)) = (own.get(at - 1), own.get(at)) else return false
+  start.line.word == "start"
+    and end.line.is_ending()
+    and end.line.name == start.line.name
+    and end.strays < 2
+}
+
+// One run of v. `earlier` has a letter for each test before it, and `ending` is "" if it has none.
+data ModelRun { source: Source, earlier: Text, ending: Text }
 
 fn model_runs(lines: [Line]) -> List<ModelRun> {
   var runs = List<ModelRun>()
   for source in Source.all {
-    if source == :copy_of_first and lines.any(line => line.source == :first) { continue }
-    own = lines.filter(line => line.source == source)
-    for at, line in own {
-      if line.word != "start" or line.name != "v" { continue }
+    own = own_lines(lines, source)
+    for at, each in own {
+      if each.line.word != "start" or each.line.name != "v" { continue }
       var earlier = "", back = at
-      while back >= 2 and ends(own[back - 1], own[back - 2]) {
+      while own[back].strays == 0 and ends_test(own, back - 1) {
         back -= 2
-        earlier = own[back].name + earlier
+        earlier = own[back].line.name + earlier
       }
 
-      has_ending = at + 1 < own.size and ends(own[at + 1], line)
-      runs.push(ModelRun { earlier, ending: if has_ending { own[at + 1].word } else { "" } })
+      ending = if ends_test(own, at + 1) { own[at + 1].line.word } else { "" }
+      runs.push(ModelRun { source, earlier, ending })
     }
   }
 
   runs
+}
+
+// Returns the log and the line number of each line that has to be reported, in order.
+pub fn damaged_lines(steps: [(Source, Step)]) -> List<(Int, Int)> {
+  lines = all_lines(steps)
+  var damaged = List<(Int, Int)>()
+  for log in 0..2 {
+    in_log = lines.filter(line => line.source.log == log)
+    repeat = in_log.find_where(line => line.is_readable() and is_repeated(lines, line.source))
+    for at, line in in_log {
+      if not line.is_readable() or repeat == at { damaged.push((log, at + 1)) }
+    }
+  }
+
+  for source in Source.all {
+    own = own_lines(lines, source)
+    for at, each in own {
+      is_early = each.line.word == "start" and own.get(at - 1)?.line.word == "start"
+      if (is_early and each.strays == 0) or (each.line.is_ending() and not ends_test(own, at)) {
+        damaged.push((source.log, each.number))
+      }
+    }
+  }
+
+  damaged.sorted()
 }
 
 fn ended(runs: [ModelRun], ending: Str) -> Int { runs.count(run => run.ending == ending) }
@@ -118,6 +181,34 @@ fn is_linked(runs: [ModelRun], name: Str, failures: [Str]) -> Bool {
   ended_in(after, failures) * ended(runs, "pass") > ended(after, "pass") * ended_in(runs, failures)
 }
 
+// Some run of v had the ordering's other tests before it, in that order, and ended as it expects.
+fn expect_ordering(row: Str, runs: [ModelRun], failures: [Str]) {
+  (question, some(names)) = row.trim().cut('?') else panic("an ordering has a question")
+  tests = names.replace(" ", "").strip_suffix("v").map(rest => "{rest}") else panic("v runs last")
+  if question == "passes alone" {
+    expect tests.is_empty()
+    return
+  }
+
+  endings: List<Str> = if question == "passes again" { ["pass"] } else { failures }
+  expect runs.any(run => endings.has(run.ending) and has_in_order(run.earlier, tests))
+}
+
+fn has_in_order(earlier: Str, tests: Str) -> Bool {
+  first = tests.get(0) else return true
+  earlier.cut(first).1 is some(rest) and has_in_order(rest, tests[1..])
+}
+
+// `runs` are the failures after the suspect.
+fn expect_shortest(row: Str, runs: [ModelRun]) {
+  shortest = runs.map(run => run.earlier.size).min()
+  expect runs.any(run => {
+    fields = run.source.process.split(' ').list()
+    place = "build {fields[0]}, worker {fields[1]}, pid {fields[2]}"
+    run.earlier.size == shortest and row.ends_with(": run {run.earlier.size + 1} of {place}")
+  })
+}
+
 // `report` is what `suspects --test v` printed for the steps' logs.
 pub fn expect_report(report: Str, steps: [(Source, Step)], no_ending_fails: Bool) {
   runs = model_runs(all_lines(steps))
@@ -129,19 +220,39 @@ pub fn expect_report(report: Str, steps: [(Source, Step)], no_ending_fails: Bool
   }
 
   expect_row(rows[2], runs)
-  var suspect: u8 = 0
+  var suspects = ""
   for at, row in rows {
     name = row.last_bytes(1)
-    if row.starts_with("  suspect") { suspect = name[0] }
+    if row.starts_with("  suspect") { suspects += name }
     if row.starts_with("  suspect") or row.starts_with("  or else:") {
       expect_counts(rows[at + 1..], runs, name, failures, ["pass"])
     } else if row.starts_with("    cleaner") or row.starts_with("    or else:") {
-      expect_counts(rows[at + 1..], since(runs, suspect), name, ["pass"], failures)
+      expect_counts(
+        rows[at + 1..],
+        since(runs, suspects[suspects.size - 1]),
+        name,
+        ["pass"],
+        failures,
+      )
+    } else if row.contains("?") {
+      expect_ordering(row, runs, failures)
     }
+  }
+
+  unexplained = rows.filter(row => row.starts_with("  without any numbered suspect:"))
+  expect unexplained.size == Int(suspects.size > 1)
+  for row in unexplained {
+    expect_row(row, runs.filter(run => not suspects.bytes.any(name => run.earlier.has(name))))
+  }
+
+  for at, name in suspects.bytes {
+    row = rows[rows.size - suspects.size + at]
+    expect row.starts_with("  shortest failure after suspect {at + 1}:")
+    expect_shortest(row, runs.filter(run => failures.has(run.ending) and run.earlier.has(name)))
   }
 
   // Without retries, there's a suspect just when v fails more often after some test.
   if runs.all(run => not run.earlier.contains("v")) {
-    expect (suspect != 0) == ["a", "b", "c"].any(name => is_linked(runs, name, failures))
+    expect (suspects != "") == ["a", "b", "c"].any(name => is_linked(runs, name, failures))
   }
 }
