@@ -56,9 +56,22 @@ pub fn index(history: History) -> List<List<Place>> {
 // One run of the test under study, with the runs that came before it in its process.
 pub data Trial { life: Size, outcome: Outcome, earlier: [Run] }
 
+spec fn trial_at(history: History, place: Place) -> Trial {
+  runs = history.lives.get(place.life)?.life.runs else []
+  Trial {
+    life: place.life,
+    outcome: runs.get(place.at)?.outcome else :no_ending,
+    earlier: runs.first_items(place.at),
+  }
+}
+
+pub spec fn trials_of(history: History, places: [Place]) -> [Trial] {
+  places.map(place => trial_at(history, place))
+}
+
 pub fn trials_at(history: History, places: [Place]) -> List<Trial> {
   from history
-  claim result.size == places.size
+  claim result == trials_of(history, places)
   claim every i, place in places {
     result[i].life == place.life
       and result[i].outcome == history.lives[place.life].life.runs[place.at].outcome
@@ -93,11 +106,18 @@ fn runs_since(runs: [Run], test: TestId) -> [Run] {
   runs[last + 1..]
 }
 
+pub spec fn since(trials: [Trial], suspect: TestId) -> [Trial] {
+  trials.filter(trial => includes(trial.earlier, suspect)).map(trial => {
+    last = trial.earlier.find_last_where(run => run.test == suspect) else -1
+    Trial { ..trial, earlier: trial.earlier[last + 1..] }
+  })
+}
+
 // Keeps the trials that came after the suspect, each with only what ran since. A cleaner is no use
 // before the suspect, or if the suspect ran again after it.
 pub fn trials_since(trials: [Trial], suspect: TestId) -> List<Trial> {
   spec after = trials.filter(trial => includes(trial.earlier, suspect))
-  claim result.size == after.size
+  claim result == since(trials, suspect) and result.size == after.size
   claim every i, trial in result {
     trial.outcome == after[i].outcome and follows_last(trial.earlier, after[i].earlier, suspect)
   }

@@ -160,11 +160,16 @@ fn rank(
   })
 }
 
-// In some one life, `suspect` ran and later `victim` went wrong.
-spec fn ran_before_a_failure(history: History, suspect: TestId, victim: TestId) -> Bool {
+// In some one life, `suspect` ran and later `victim` had what the settings count as a failure.
+spec fn ran_before_a_failure(
+  history: History,
+  suspect: TestId,
+  victim: TestId,
+  settings: Settings,
+) -> Bool {
   any place: Place {
     evidence.is_run_of(history, place, victim)
-      and history.lives[place.life].life.runs[place.at].outcome is :failed | :no_ending
+      and settings.verdict(history.lives[place.life].life.runs[place.at].outcome) == :failure
       and includes(history.lives[place.life].life.runs[..place.at], suspect)
   }
 }
@@ -197,7 +202,7 @@ fn find_cleaners(
 ) -> List<Ranking> {
   claim every ranking in result {
     every cleaner in ranking.listed {
-      has_exact_counts(cleaner, evidence.trials_since(trials, suspect), :pass, settings)
+      has_exact_counts(cleaner, evidence.since(trials, suspect), :pass, settings)
         and passed_after_both(trials, suspect, cleaner.test)
     }
   }
@@ -236,36 +241,61 @@ fn cause_of(
   }
 }
 
-fn investigate(history: History, victim: TestId, places: [Place], settings: Settings) -> Finding {
-  proved require evidence.lists_runs(history, victim, places)
-  claim result.test == victim
-  claim evidence.is_tally_of(result.total, evidence.trials_at(history, places), _ => true)
-  claim every cause in result.causes {
-    every suspect in cause.suspects.listed {
-      ran_before_a_failure(history, suspect.test, victim)
-        and has_exact_counts(suspect, evidence.trials_at(history, places), :failure, settings)
-    }
-  }
-
-  claim every cause in result.causes {
-    every ranking in cause.cleaners {
+// The rules for suspects and cleaners. `trials` are all the runs of the victim.
+spec fn is_fair(
+  cause: Cause,
+  history: History,
+  victim: TestId,
+  trials: [Trial],
+  settings: Settings,
+) -> Bool {
+  (every suspect in cause.suspects.listed {
+    ran_before_a_failure(history, suspect.test, victim, settings)
+      and has_exact_counts(suspect, trials, :failure, settings)
+  })
+    and every ranking in cause.cleaners {
       every cleaner in ranking.listed {
         ran_between(history, cause.suspect(), cleaner.test, victim)
-          and has_exact_counts(
-            cleaner,
-            evidence.trials_since(evidence.trials_at(history, places), cause.suspect()),
-            :pass,
-            settings,
-          )
+          and has_exact_counts(cleaner, evidence.since(trials, cause.suspect()), :pass, settings)
       }
     }
-  }
+}
+
+// All that's proved of a finding. `places` are those of its test's runs.
+spec fn is_sound(finding: Finding, history: History, places: [Place], settings: Settings) -> Bool {
+  if not evidence.lists_runs(history, finding.test, places) { return false }
+  trials = evidence.trials_of(history, places)
+  evidence.is_tally_of(finding.total, trials, _ => true)
+    and every cause in finding.causes { is_fair(cause, history, finding.test, trials, settings) }
+}
+
+fn investigate(history: History, victim: TestId, places: [Place], settings: Settings) -> Finding {
+  proved require evidence.lists_runs(history, victim, places)
+  claim result.test == victim and is_sound(result, history, places, settings)
 
   trials = evidence.trials_at(history, places)
   causes = rank(history.names, victim, trials, :failure, settings).map(suspects => {
     cleaners = find_cleaners(history.names, victim, trials, suspects.best().test, settings)
     cause_of(victim, trials, suspects, cleaners, settings)
   })
+
+  prove every cause in causes {
+    every suspect in cause.suspects.listed {
+      ran_before_a_failure(history, suspect.test, victim, settings)
+        and has_exact_counts(suspect, trials, :failure, settings)
+    }
+  }
+
+  prove every cause in causes {
+    every ranking in cause.cleaners {
+      every cleaner in ranking.listed {
+        ran_between(history, cause.suspect(), cleaner.test, victim)
+          and has_exact_counts(cleaner, evidence.since(trials, cause.suspect()), :pass, settings)
+      }
+    }
+  }
+
+  prove every cause in causes { is_fair(cause, history, victim, trials, settings) }
 
   unexplained = trials.filter(trial => {
     not causes.any(cause => includes(trial.earlier, cause.suspect()))
@@ -276,6 +306,13 @@ fn investigate(history: History, victim: TestId, places: [Place], settings: Sett
     total: evidence.tally(trials),
     causes,
     unexplained: evidence.tally(unexplained),
+  }
+}
+
+spec fn ever_went_wrong(history: History, test: Int) -> Bool {
+  any place: Place {
+    evidence.is_run_of(history, place, test)
+      and history.lives[place.life].life.runs[place.at].outcome is :failed | :no_ending
   }
 }
 
@@ -291,20 +328,41 @@ fn Finding.priority(self) -> Int {
 
 // Investigates the chosen test, or else every test that ever failed or had no ending.
 pub fn find(history: History, chosen: TestId?, settings: Settings) -> List<Finding> {
+  claim every finding in result {
+    finding.test < history.names.size
+      and is_sound(finding, history, evidence.index(history)[finding.test], settings)
+  }
+
+  // No test is left out of the report, or is in it twice.
+  claim if chosen is some(victim) { result.size == 1 and result[0].test == victim }
+  claim if chosen is none {
+    every test in 0..history.names.size {
+      result.count(finding => finding.test == test) == Int(ever_went_wrong(history, test))
+    }
+  }
+
   places = evidence.index(history)
   if chosen is some(victim) {
     return [investigate(history, victim, places[victim], settings)]
   }
 
-  var findings = parallel
-    .filled_by(places.size, id => {
-      if went_wrong(history, places[id]) {
-        some(investigate(history, TestId(id), places[id], settings))
-      } else {
-        none
-      }
-    })
-    .filter_map(finding => finding)
+  tests = List.filled_by(places.size, id => TestId(id))
+  victims = parallel.filter(tests, test => went_wrong(history, places[test]))
+  prove every test in tests {
+    went_wrong(history, places[test]) == ever_went_wrong(history, test)
+  }
+
+  prove every test in 0..places.size { tests.count(each => each == test) == 1 }
+  prove every test in 0..places.size {
+    victims.count(each => each == test) == Int(ever_went_wrong(history, test))
+  }
+
+  var findings =
+    parallel.map(victims, victim => investigate(history, victim, places[victim], settings))
+  prove findings.map(finding => finding.test) == victims
+  prove every test in 0..places.size {
+    findings.count(finding => finding.test == test) == victims.count(each => each == test)
+  }
 
   findings.sort_by(finding => {
     (finding.priority(), -settings.failures(finding.total), history.name(finding.test))
