@@ -160,18 +160,17 @@ fn rank(
   })
 }
 
-// In some one life, `suspect` ran and later `victim` had what the settings count as a failure.
-spec fn ran_before_a_failure(
+// The run at `place` is a failure of `victim`, and `suspect` ran earlier in the same life.
+spec fn is_failure_after(
   history: History,
+  place: Place,
   suspect: TestId,
   victim: TestId,
   settings: Settings,
 ) -> Bool {
-  any place: Place {
-    evidence.is_run_of(history, place, victim)
-      and settings.verdict(history.lives[place.life].life.runs[place.at].outcome) == :failure
-      and includes(history.lives[place.life].life.runs[..place.at], suspect)
-  }
+  evidence.is_run_of(history, place, victim)
+    and settings.verdict(history.lives[place.life].life.runs[place.at].outcome) == :failure
+    and includes(history.lives[place.life].life.runs[..place.at], suspect)
 }
 
 // In some one life, `suspect` ran, then `cleaner` did, and then `victim` passed.
@@ -217,6 +216,10 @@ fn find_cleaners(
   rankings.filter(ranking => ranking.best().is_strong or ranking.best().runs_against == 0)
 }
 
+spec fn is_failure_with(trial: Trial, suspect: TestId, settings: Settings) -> Bool {
+  settings.verdict(trial.outcome) == :failure and includes(trial.earlier, suspect)
+}
+
 fn cause_of(
   victim: TestId,
   trials: [Trial],
@@ -225,6 +228,17 @@ fn cause_of(
   settings: Settings,
 ) -> Cause {
   claim result.suspects == old suspects and result.cleaners == old cleaners
+  claim any trial in trials {
+    is_failure_with(trial, result.suspect(), settings)
+      and trial.life == result.shortest_failure.life
+      and trial.earlier.size == result.shortest_failure.tests_before
+  }
+
+  claim every trial in trials {
+    if is_failure_with(trial, result.suspect(), settings) {
+      result.shortest_failure.tests_before <= trial.earlier.size
+    }
+  }
 
   failures = trials
     .filter(trial => settings.verdict(trial.outcome) == :failure)
@@ -250,8 +264,9 @@ spec fn is_fair(
   settings: Settings,
 ) -> Bool {
   (every suspect in cause.suspects.listed {
-    ran_before_a_failure(history, suspect.test, victim, settings)
-      and has_exact_counts(suspect, trials, :failure, settings)
+    (any place: Place {
+      is_failure_after(history, place, suspect.test, victim, settings)
+    }) and has_exact_counts(suspect, trials, :failure, settings)
   })
     and every ranking in cause.cleaners {
       every cleaner in ranking.listed {
@@ -261,12 +276,33 @@ spec fn is_fair(
     }
 }
 
+// The example is a real failure after the cause's suspect, and none came sooner in its life.
+spec fn has_shortest_failure(
+  cause: Cause,
+  history: History,
+  victim: TestId,
+  settings: Settings,
+) -> Bool {
+  example = Place { life: cause.shortest_failure.life, at: cause.shortest_failure.tests_before }
+  is_failure_after(history, example, cause.suspect(), victim, settings) and every place: Place {
+    if is_failure_after(history, place, cause.suspect(), victim, settings) {
+      example.at <= place.at
+    }
+  }
+}
+
 // All that's proved of a finding. `places` are those of its test's runs.
 spec fn is_sound(finding: Finding, history: History, places: [Place], settings: Settings) -> Bool {
   if not evidence.lists_runs(history, finding.test, places) { return false }
   trials = evidence.trials_of(history, places)
   evidence.is_tally_of(finding.total, trials, _ => true)
-    and every cause in finding.causes { is_fair(cause, history, finding.test, trials, settings) }
+    and evidence.is_tally_of(finding.unexplained, trials, trial => {
+      every cause in finding.causes { not includes(trial.earlier, cause.suspect()) }
+    })
+    and every cause in finding.causes {
+      is_fair(cause, history, finding.test, trials, settings)
+        and has_shortest_failure(cause, history, finding.test, settings)
+    }
 }
 
 fn investigate(history: History, victim: TestId, places: [Place], settings: Settings) -> Finding {
@@ -281,8 +317,9 @@ fn investigate(history: History, victim: TestId, places: [Place], settings: Sett
 
   prove every cause in causes {
     every suspect in cause.suspects.listed {
-      ran_before_a_failure(history, suspect.test, victim, settings)
-        and has_exact_counts(suspect, trials, :failure, settings)
+      (any place: Place {
+        is_failure_after(history, place, suspect.test, victim, settings)
+      }) and has_exact_counts(suspect, trials, :failure, settings)
     }
   }
 
@@ -296,6 +333,7 @@ fn investigate(history: History, victim: TestId, places: [Place], settings: Sett
   }
 
   prove every cause in causes { is_fair(cause, history, victim, trials, settings) }
+  prove every cause in causes { has_shortest_failure(cause, history, victim, settings) }
 
   unexplained = trials.filter(trial => {
     not causes.any(cause => includes(trial.earlier, cause.suspect()))
