@@ -59,6 +59,11 @@ pub data Finding { test: TestId, total: Tally, causes: List<Cause>, unexplained:
 
 // Returns all that's worth trying. A test that fails alone has no polluter, so that comes first.
 pub fn Finding.orderings(self) -> List<Ordering> {
+  claim every ordering in result {
+    (ordering.purpose == :alone and ordering.tests == [@test])
+      or any cause in @causes { cause.orderings.has(ordering) }
+  }
+
   if @causes.is_empty() { return [] }
   var all: List<Ordering> = [Ordering { purpose: :alone, tests: [@test] }]
   for cause in @causes { all.extend(cause.orderings) }
@@ -220,6 +225,39 @@ spec fn is_failure_with(trial: Trial, suspect: TestId, settings: Settings) -> Bo
   settings.verdict(trial.outcome) == :failure and includes(trial.earlier, suspect)
 }
 
+// Each ordering is drawn from a life in which the victim's run ended as the ordering predicts.
+spec fn is_from_a_life(
+  ordering: Ordering,
+  victim: TestId,
+  trials: [Trial],
+  settings: Settings,
+) -> Bool {
+  any trial in trials {
+    ordering.replays(trial, victim)
+      and settings.verdict(trial.outcome)
+        == if ordering.purpose == :cleaner { :pass } else { :failure }
+  }
+}
+
+proof fn one_in_order(ordering: Ordering, trial: Trial, suspect: TestId, victim: TestId) {
+  claim if ordering.tests == [suspect, victim] and includes(trial.earlier, suspect) {
+    ordering.replays(trial, victim)
+  }
+}
+
+proof fn two_in_order(
+  ordering: Ordering,
+  trial: Trial,
+  suspect: TestId,
+  cleaner: TestId,
+  victim: TestId,
+) {
+  claim if ordering.tests == [suspect, cleaner, victim]
+      and is_in_order(trial.earlier, suspect, cleaner) {
+    ordering.replays(trial, victim)
+  }
+}
+
 fn cause_of(
   victim: TestId,
   trials: [Trial],
@@ -227,6 +265,20 @@ fn cause_of(
   take cleaners: List<Ranking>,
   settings: Settings,
 ) -> Cause {
+  proved require every suspect in suspects.listed {
+    has_witness(suspect.test, trials, :failure, settings)
+  }
+
+  proved require every ranking in cleaners {
+    every cleaner in ranking.listed {
+      passed_after_both(trials, suspects.best().test, cleaner.test)
+    }
+  }
+
+  claim every ordering in result.orderings {
+    ordering.tests.size <= 8 and is_from_a_life(ordering, victim, trials, settings)
+  }
+
   claim result.suspects == old suspects and result.cleaners == old cleaners
   claim any trial in trials {
     is_failure_with(trial, result.suspect(), settings)
@@ -247,8 +299,32 @@ fn cause_of(
   shortest = failures.first() else panic("a suspect ran before some failure")
   suspect_ids = suspects.listed.map(each => each.test)
   cleaner_ids = cleaners.flat_map(ranking => ranking.listed.map(each => each.test))
+  proposed = orderings.for_cause(victim, suspect_ids, cleaner_ids, failures)
+  prove every id in suspect_ids { has_witness(id, trials, :failure, settings) }
+  prove every id in cleaner_ids { passed_after_both(trials, suspect_ids[0], id) }
+  prove every ordering in proposed { is_from_a_life(ordering, victim, trials, settings) } by {
+    prove every trial in trials {
+      if ordering.purpose == :suspect and includes(trial.earlier, ordering.tests[0]) {
+        ordering.replays(trial, victim)
+      }
+    } by {
+      one_in_order(ordering, trial, ordering.tests[0], victim)
+    }
+
+    prove every trial in trials {
+      if ordering.purpose == :cleaner
+          and is_in_order(trial.earlier, ordering.tests[0], ordering.tests[1]) {
+        ordering.replays(trial, victim)
+      }
+    } by {
+      two_in_order(ordering, trial, ordering.tests[0], ordering.tests[1], victim)
+    }
+
+    cases ordering.purpose
+  }
+
   Cause {
-    orderings: orderings.for_cause(victim, suspect_ids, cleaner_ids, failures),
+    orderings: proposed,
     shortest_failure: Example { life: shortest.life, tests_before: shortest.earlier.size },
     suspects,
     cleaners,
@@ -302,6 +378,9 @@ spec fn is_sound(finding: Finding, history: History, places: [Place], settings: 
     and every cause in finding.causes {
       is_fair(cause, history, finding.test, trials, settings)
         and has_shortest_failure(cause, history, finding.test, settings)
+        and every ordering in cause.orderings {
+          ordering.tests.size <= 8 and is_from_a_life(ordering, finding.test, trials, settings)
+        }
     }
 }
 
