@@ -5,14 +5,53 @@
 import ./events { Event }
 import ./lives { Gap, TestId }
 
+// An event of the log, which is `lost` if it couldn't be read. It's a stray if it could be any
+// process's, and then `process` is none.
+pub data Logged { process: Text?, event: Event<TestId> }
+
+// How many strays have come since the process's last event.
+spec fn strays_since(log: [Logged], process: Str) -> Int {
+  claim result >= 0
+
+  last = log.last() else return 0
+  if last.process == process { return 0 }
+  strays_since(log[..log.size - 1], process) + Int(last.process is none)
+}
+
+// What the process's stream has to be. The lemmas at the end say what follows from this.
+pub spec fn stream_of(log: [Logged], process: Str) -> [Event<TestId>] {
+  last = log.last() else return []
+  earlier = log[..log.size - 1]
+  so_far = stream_of(earlier, process)
+  if last.process != process { return so_far }
+
+  strays = if so_far.size == 0 { 0 } else { strays_since(earlier, process) }
+  is_cut = (strays >= 1 and last.event is :start(_))
+    or (strays >= 2 and last.event is :passed(_) | :failed(_) | :skipped(_))
+  if is_cut { so_far + [:lost, last.event] } else { so_far + [last.event] }
+}
+
 // `strays_before` is how many strays the log had before the last of the events.
 pub data Stream { events: List<Event<TestId>> = [], strays_before: Int }
 
-// A stray is an unreadable event that could be any process's. They're counted, and each stream
-// catches up at its next event, since a log can have very many of both.
-pub type Sorter { pub readonly streams: Map<Text, Stream> = Map(), strays: Int = 0 }
+// Strays are only counted, and each stream catches up at its next event, since a log can have very
+// many of both.
+pub type Sorter {
+  pub readonly log: ProofOnly<List<Logged>> = proof_only([]),
+  pub readonly streams: Map<Text, Stream> = Map(),
+  strays: Int = 0,
+}
+  claim every process: Text { @streams.has(process) == (stream_of(@log, process).size > 0) }
+  claim every process, stream in @streams {
+    stream.events == stream_of(@log, process)
+      and @strays - stream.strays_before == strays_since(@log, process)
+  }
 
-pub fn Sorter.new() -> Sorter { Sorter {} }
+pub fn Sorter.new() -> Sorter {
+  claim result.log.size == 0 and result.streams.size == 0
+
+  Sorter {}
+}
 
 // Whether this many strays, just before the event, could hide a restart that nothing else shows.
 // It takes two to hide one in the middle of a test, as the test would have had to start again.
@@ -25,6 +64,9 @@ fn could_hide_restart(strays: Int, event: Event<TestId>) -> Bool {
 }
 
 pub fn Sorter.add(edit self, process: Str, event: Event<TestId>) -> Gap? {
+  claim @log == old @log + [Logged { process, event }]
+
+  @log = proof_only(@log + [Logged { process, event }])
   edit stream = @streams.get_or_insert(process, Stream { strays_before: @strays })
   if could_hide_restart(@strays - stream.strays_before, event) { stream.events.push(:lost) }
   gap = lives.gap_before(event, stream.events.last())
@@ -36,9 +78,51 @@ pub fn Sorter.add(edit self, process: Str, event: Event<TestId>) -> Gap? {
 // `named` is the process that the event seems to name. Other output can garble a name, so it's only
 // believed if the log has already shown that process.
 pub fn Sorter.add_unreadable(edit self, named: Str?) {
+  claim if named is some(process) and (old @streams).has(process) {
+    @log == old @log + [Logged { process, event: :lost }]
+  } else {
+    @log == old @log + [Logged { process: none, event: :lost }]
+  }
+
   if named is some(process) and @streams.has(process) {
     _ = @add(process, :lost)
   } else {
+    @log = proof_only(@log + [Logged { process: none, event: :lost }])
     @strays += 1
+  }
+}
+
+// However the log is interleaved, a stream has all of its own process's events, in order, and none
+// of another's.
+pub proof fn keeps_processes_apart(log: [Logged], process: Str) {
+  claim stream_of(log, process).filter(event => event != :lost)
+    == log.filter(each => each.process == process and each.event != :lost).map(each => each.event)
+}
+
+// After an unreadable event that may be a process's own, its life never goes straight on to another
+// test.
+pub proof fn damage_is_never_skipped(log: [Logged], at: Int, process: Str) {
+  require 0 <= at < log.size and log[at].event == :lost
+  require log[at].process is none or log[at].process == process
+
+  spec before = stream_of(log[..at], process).size
+  claim before == 0 or stream_of(log, process).get(before) is not some(:start(_))
+
+  damage_is_remembered(log, at, process)
+}
+
+proof fn damage_is_remembered(log: [Logged], at: Int, process: Str) {
+  require 0 <= at < log.size and log[at].event == :lost
+  require log[at].process is none or log[at].process == process
+
+  spec before = stream_of(log[..at], process).size
+  spec stream = stream_of(log, process)
+  claim before == 0
+    or (stream.size == before and strays_since(log, process) >= 1)
+    or (stream.size > before and stream[before] is not :start(_))
+
+  if at < log.size - 1 {
+    damage_is_remembered(log[..log.size - 1], at, process)
+    prove log[..log.size - 1][..at] == log[..at]
   }
 }
