@@ -2,7 +2,7 @@
 import printf
 import ./events { Event }
 import ./lives { Life, TestId }
-import ./streams { Sorter }
+import ./streams { Logged, Sorter }
 
 pub data Process { build: Text, worker: Text, pid: Text }
 pub data WorkerLife { process: Process, life: Life }
@@ -40,6 +40,71 @@ pub type Reader {
   this_log: Sorter = Sorter(),
   in_earlier_logs: Set<Text> = Set(),
   repeated_in_this_log: Set<Text> = Set(),
+}
+  // No process gets lives from two logs.
+  claim every process: Text {
+    lives_of(@lives, process).size == 0 or @in_earlier_logs.has(process)
+  }
+  claim every process, _ in @this_log.streams { not @in_earlier_logs.has(process) }
+
+// The process's lives, in order.
+spec fn lives_of(all: [WorkerLife], process: Str) -> [Life] {
+  all.filter(each => each.process.is_named(process)).map(each => each.life)
+}
+
+spec fn Process.is_named(self, name: Str) -> Bool { name == @build + " " + @worker + " " + @pid }
+
+// `added` are the lives of the log's processes, each rebuilt from its own events alone.
+spec fn are_lives_in(added: [WorkerLife], log: [Logged]) -> Bool {
+  every process: Text {
+    lives.is_rebuilt(streams.stream_of(log, process), lives_of(added, process))
+  }
+}
+
+fn rebuild_process(name: Str, events: [Event<TestId>]) -> List<WorkerLife> {
+  claim every each in result { each.process.is_named(name) }
+  claim lives.is_rebuilt(events, result.map(each => each.life))
+
+  [build, worker, pid] = name.split(' ').list() else panic("a process is named by three fields")
+  var named = List<WorkerLife>()
+  rebuilt = lives.rebuild(events)
+  spec all = rebuilt
+  for at, life in take rebuilt {
+    invariant named.map(each => each.life) == all[..at]
+
+    named.push(WorkerLife { process: Process { build, worker, pid }, life })
+  }
+
+  named
+}
+
+fn rebuild_log(sorter: Sorter) -> List<WorkerLife> {
+  claim are_lives_in(result, sorter.log)
+  claim every process: Text {
+    sorter.streams.has(process) or lives_of(result, process).size == 0
+  }
+
+  var all = List<WorkerLife>()
+  for name, stream in sorter.streams {
+    invariant every process: Text {
+      if sorter.streams.has(process) and not _rest.has(process) {
+        lives.is_rebuilt(streams.stream_of(sorter.log, process), lives_of(all, process))
+      } else {
+        lives_of(all, process).size == 0
+      }
+    }
+
+    added = rebuild_process(name, stream.events)
+    prove lives_of(added, name) == added.map(each => each.life)
+    prove every process: Text { process == name or lives_of(added, process).size == 0 }
+    prove every process: Text {
+      lives_of(all + added, process) == lives_of(all, process) + lives_of(added, process)
+    }
+
+    all.append(added)
+  }
+
+  all
 }
 
 pub fn Reader.new() -> Reader { Reader {} }
@@ -89,13 +154,21 @@ pub fn Reader.add_line(edit self, line: [u8]) -> Damage? {
 }
 
 pub fn Reader.end_log(edit self) {
-  for key, stream in @this_log.streams {
-    [build, worker, pid] = key.split(' ').list() else panic("a process is named by three fields")
-    for life in take lives.rebuild(stream.events) {
-      @lives.push(WorkerLife { process: Process { build, worker, pid }, life })
-    }
+  claim (old @lives).is_prefix_of(@lives)
+    and are_lives_in(@lives[old @lives.size..], old @this_log.log)
+  claim @this_log.log.size == 0 and identical(@ids, old @ids)
 
-    @in_earlier_logs.add(key)
+  added = rebuild_log(@this_log)
+  prove every process: Text {
+    lives_of(@lives + added, process).size
+      == lives_of(@lives, process).size + lives_of(added, process).size
+  }
+
+  @lives.append(added)
+  @in_earlier_logs.extend(@this_log.streams.keys())
+  prove every process: Text {
+    @in_earlier_logs.has(process)
+      == ((old @in_earlier_logs).has(process) or @this_log.streams.has(process))
   }
 
   @this_log = Sorter()
@@ -103,6 +176,10 @@ pub fn Reader.end_log(edit self) {
 }
 
 pub fn Reader.finish(take self) -> History {
+  claim (old @lives).is_prefix_of(result.lives)
+    and are_lives_in(result.lives[old @lives.size..], old @this_log.log)
+  claim result.names == (old @ids).keys()
+
   @end_log()
   History { names: @ids.keys(), lives: take @lives }
 }

@@ -92,8 +92,20 @@ fn read_life(events: [Event<TestId>], first_event: Size) -> Life {
   Life { first_event, runs, end: end_of(events.get(at)) }
 }
 
+// Each life matches the events. They're in order and don't overlap, and no start is left out of
+// them.
+pub spec fn is_rebuilt(events: [Event<TestId>], lives: [Life]) -> Bool {
+  (every life in lives { matches(events, life) })
+    and (every i in 1..lives.size { lives[i - 1].next_event() <= lives[i].first_event })
+    and every at, event in events {
+      if event is :start(_) {
+        any life in lives { has_start_at(life, at) }
+      }
+    }
+}
+
 pub fn rebuild(events: [Event<TestId>]) -> List<Life> {
-  claim every life in result { matches(events, life) }
+  claim is_rebuilt(events, result)
 
   // A life never spans a restart, or an unreadable event that may have been one.
   claim every life in result {
@@ -108,14 +120,6 @@ pub fn rebuild(events: [Event<TestId>]) -> List<Life> {
       if run.outcome == :passed {
         events.get(life.first_event + 2 * k + 1) == :passed(run.test)
       }
-    }
-  }
-
-  // The lives are in order and don't overlap, and no start is left out of them.
-  claim every i in 1..result.size { result[i - 1].next_event() <= result[i].first_event }
-  claim every at, event in events {
-    if event is :start(_) {
-      any life in result { has_start_at(life, at) }
     }
   }
 

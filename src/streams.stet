@@ -65,6 +65,9 @@ fn could_hide_restart(strays: Int, event: Event<TestId>) -> Bool {
 
 pub fn Sorter.add(edit self, process: Str, event: Event<TestId>) -> Gap? {
   claim @log == old @log + [Logged { process, event }]
+  claim every other: Text {
+    @streams.has(other) == (other == process or (old @streams).has(other))
+  }
 
   @log = proof_only(@log + [Logged { process, event }])
   edit stream = @streams.get_or_insert(process, Stream { strays_before: @strays })
@@ -83,6 +86,8 @@ pub fn Sorter.add_unreadable(edit self, named: Str?) {
   } else {
     @log == old @log + [Logged { process: none, event: :lost }]
   }
+
+  claim every process: Text { @streams.has(process) == (old @streams).has(process) }
 
   if named is some(process) and @streams.has(process) {
     _ = @add(process, :lost)
