@@ -41,6 +41,8 @@ pub type Reader {
   in_earlier_logs: Set<Text> = Set(),
   repeated_in_this_log: Set<Text> = Set(),
 }
+  // A test's number is its name's position.
+  claim every at, entry in @ids.entry_list() { entry.value == at }
   // No process gets lives from two logs.
   claim every process: Text {
     lives_of(@lives, process).size == 0 or @in_earlier_logs.has(process)
@@ -110,11 +112,29 @@ fn rebuild_log(sorter: Sorter) -> List<WorkerLife> {
 pub fn Reader.new() -> Reader { Reader {} }
 
 fn Reader.id_of(edit self, name: Str) -> TestId {
+  claim @ids.keys().get(result) == name and (old @ids).keys().is_prefix_of(@ids.keys())
+  claim identical(self, Reader { ..old self, ids: @ids })
+
   next = TestId(@ids.size)
   @ids.get_or_insert(name, next)
 }
 
+// The two are the same event, of the same test.
+spec fn stands_for(numbered: Event<TestId>, event: Event<Str>, names: [Text]) -> Bool {
+  match (numbered, event) {
+    (:start(test), :start(name)) => names.get(test) == name
+    (:passed(test), :passed(name)) => names.get(test) == name
+    (:failed(test), :failed(name)) => names.get(test) == name
+    (:skipped(test), :skipped(name)) => names.get(test) == name
+    (:boot, :boot) | (:exit, :exit) | (:crash, :crash) | (:lost, :lost) => true
+    else => false
+  }
+}
+
 fn Reader.numbered(edit self, event: Event<Str>) -> Event<TestId> {
+  claim stands_for(result, event, @ids.keys()) and (old @ids).keys().is_prefix_of(@ids.keys())
+  claim identical(self, Reader { ..old self, ids: @ids })
+
   match event {
     :boot => :boot
     :start(name) => :start(@id_of(name))
@@ -127,7 +147,30 @@ fn Reader.numbered(edit self, event: Event<Str>) -> Event<TestId> {
   }
 }
 
+// The log ends with the entry.
+spec fn Reader.has_just_logged(self, entry: events.Entry) -> Bool {
+  @this_log.log.last() is some(last)
+    and last.process == entry.process
+    and stands_for(last.event, entry.event, @ids.keys())
+}
+
+// Nothing that was read before has changed, and the log has this many more events.
+spec fn Reader.extends(self, before: Reader, added: Int) -> Bool {
+  @lives == before.lives
+    and identical(@in_earlier_logs, before.in_earlier_logs)
+    and before.ids.keys().is_prefix_of(@ids.keys())
+    and before.this_log.log.is_prefix_of(@this_log.log)
+    and @this_log.log.size == before.this_log.log.size + added
+}
+
 fn Reader.add_entry(edit self, entry: events.Entry) -> Damage? {
+  claim if @in_earlier_logs.has(entry.process) {
+    @extends(old self, 0)
+      and (result == :repeated_process or (old @repeated_in_this_log).has(entry.process))
+  } else {
+    @extends(old self, 1) and @has_just_logged(entry)
+  }
+
   if @in_earlier_logs.has(entry.process) {
     if @repeated_in_this_log.has(entry.process) { return none }
     @repeated_in_this_log.add(entry.process)
@@ -138,11 +181,53 @@ fn Reader.add_entry(edit self, entry: events.Entry) -> Damage? {
   :gap(try @this_log.add(entry.process, event))
 }
 
+// The text was logged as lost, for the process that it names or as a stray.
+spec fn is_lost(logged: Logged?, text: [u8]) -> Bool {
+  logged is some(each)
+    and each.event == :lost
+    and (each.process is none or each.process == events.process_named(text))
+}
+
 // Takes in the next line of the current log, and returns what's wrong with it, if anything.
 pub fn Reader.add_line(edit self, line: [u8]) -> Damage? {
+  claim if events.event_text(line) is none { @extends(old self, 0) and result is none }
+
+  // The line's last event is logged for the process that it names, or else as lost.
+  claim if events.event_text(line) is some(text) {
+    torn = events.torn_texts(line).size
+    if events.parse(text) returns entry {
+      if @in_earlier_logs.has(entry.process) {
+        @extends(old self, torn)
+      } else {
+        @extends(old self, torn + 1) and @has_just_logged(entry)
+      }
+    }
+  }
+
+  claim if events.event_text(line) is some(text) and events.parse(text) fails _ {
+    @extends(old self, events.torn_texts(line).size + 1)
+      and is_lost(@this_log.log.last(), text)
+      and result is not none
+  }
+
+  // So are those that it tore, and it's reported.
+  claim if events.event_text(line) is not none {
+    every at, piece in events.torn_texts(line) {
+      is_lost(@this_log.log.get(old @this_log.log.size + at), piece) and result is not none
+    }
+  }
+
   text = try events.event_text(line)
   torn = events.torn_texts(line)
-  for piece in torn { @this_log.add_unreadable(events.process_named(piece)) }
+  for done, piece in torn {
+    invariant @extends(old self, done)
+    invariant every at in 0..done {
+      is_lost(@this_log.log.get(old @this_log.log.size + at), torn[at])
+    }
+
+    @this_log.add_unreadable(events.process_named(piece))
+  }
+
   entry = events.parse(text) catch problem {
     @this_log.add_unreadable(events.process_named(text))
     return :malformed(problem)
