@@ -168,7 +168,9 @@ fn Reader.add_entry(edit self, entry: events.Entry) -> Damage? {
     @extends(old self, 0)
       and (result == :repeated_process or (old @repeated_in_this_log).has(entry.process))
   } else {
-    @extends(old self, 1) and @has_just_logged(entry)
+    @extends(old self, 1)
+      and @has_just_logged(entry)
+      and (result is not none) == streams.ends_in_gap(@this_log.log, entry.process)
   }
 
   if @in_earlier_logs.has(entry.process) {
@@ -198,8 +200,12 @@ pub fn Reader.add_line(edit self, line: [u8]) -> Damage? {
     if events.parse(text) returns entry {
       if @in_earlier_logs.has(entry.process) {
         @extends(old self, torn)
+          and (result == :repeated_process or (old @repeated_in_this_log).has(entry.process))
       } else {
-        @extends(old self, torn + 1) and @has_just_logged(entry)
+        @extends(old self, torn + 1)
+          and @has_just_logged(entry)
+          and (result is not none)
+            == (torn > 0 or streams.ends_in_gap(@this_log.log, entry.process))
       }
     }
   }

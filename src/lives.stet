@@ -75,6 +75,7 @@ fn read_life(events: [Event<TestId>], first_event: Size) -> Life {
   require first_event <= events.size
   claim result.first_event == first_event and result.next_event() <= events.size
   claim matches(events, result)
+  claim result.end == end_of(events.get(result.next_event()))
 
   var runs = List<Run>(), at: Int = first_event
   while events.get(at) is some(:start(test)) {
@@ -123,6 +124,13 @@ pub fn rebuild(events: [Event<TestId>]) -> List<Life> {
     }
   }
 
+  // A life is only cut short at an unreadable event or a gap, which are both reported.
+  claim every life in result {
+    if life.end == :lines_lost {
+      events.get(life.next_event()) == :lost or has_gap_at(events, life.next_event())
+    }
+  }
+
   var lives = List<Life>(), at = 0
   while at < events.size {
     if events[at] is :boot | :start(_) {
@@ -143,7 +151,24 @@ pub table Gap      | message: Str {
   end_is_missing   | "a test starts before the last one has ended, which is taken as a restart"
 }
 
+// The event starts a test in the middle of another, or is an ending that no run can take.
+pub spec fn has_gap_at(events: [Event<TestId>], at: Int) -> Bool {
+  event = events.get(at) else return false
+  is_gap(event, events.get(at - 1))
+}
+
+spec fn is_gap(event: Event<TestId>, previous: Event<TestId>?) -> Bool {
+  if previous is some(:start(test)) {
+    event is :start(_) | :passed(_) | :failed(_) | :skipped(_)
+      and outcome_of(test, event) == :no_ending
+  } else {
+    event is :passed(_) | :failed(_) | :skipped(_)
+  }
+}
+
 pub fn gap_before(event: Event<TestId>, previous: Event<TestId>?) -> Gap? {
+  claim (result is not none) == is_gap(event, previous)
+
   match event {
     :start(_) => if previous is some(:start(_)) { :end_is_missing } else { none }
     :passed(test) | :failed(test) | :skipped(test) => if previous == :start(test) {

@@ -31,6 +31,11 @@ pub spec fn stream_of(log: [Logged], process: Str) -> [Event<TestId>] {
   if is_cut { so_far + [:lost, last.event] } else { so_far + [last.event] }
 }
 
+pub spec fn ends_in_gap(log: [Logged], process: Str) -> Bool {
+  stream = stream_of(log, process)
+  lives.has_gap_at(stream, stream.size - 1)
+}
+
 // `strays_before` is how many strays the log had before the last of the events.
 pub data Stream { events: List<Event<TestId>> = [], strays_before: Int }
 
@@ -65,6 +70,7 @@ fn could_hide_restart(strays: Int, event: Event<TestId>) -> Bool {
 
 pub fn Sorter.add(edit self, process: Str, event: Event<TestId>) -> Gap? {
   claim @log == old @log + [Logged { process, event }]
+  claim (result is not none) == ends_in_gap(@log, process)
   claim every other: Text {
     @streams.has(other) == (other == process or (old @streams).has(other))
   }
