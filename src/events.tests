@@ -31,6 +31,7 @@ test "only the last event of a torn line is read" {
   expect torn_texts(line) == ["7 gw0 41 pass te".bytes]
     and event_text(line) == "7 gw1 42 boot".bytes
   expect torn_texts("..@ranbefore 7@ranbefore @ranbefore 7 gw1 42 boot") == ["7".bytes, "".bytes]
+  expect event_text("@ranbefore 7@ranbefore 8@ranbefore 9") == "9".bytes
   expect torn_texts(each("@ranbefore 7 gw1 42 boot", "collected 12 items")).is_empty()
 }
 

@@ -38,6 +38,10 @@ test "retries of one failure are all counted, but don't make strong evidence" {
   expect suspect.evidence.after.failed == 5 and not suspect.is_strong
 }
 
+test "a pass and then a failure in one process both weigh in the ranking" {
+  expect suspects(["v p v!"]) == ["p 2-0"]
+}
+
 test "alternatives past the limit are counted" {
   history = history_of(["a b c d v!", "v"])
   ranking = finding_for_v(history, Settings { max_alternatives: 1 }).causes[0].suspects
@@ -57,6 +61,13 @@ test "the tests that went wrong are listed, with the best explained first" {
   history = history_of(builds)
   expect find(history, none, Settings {}).map(finding => history.name(finding.test))
     == ["strong", "weak", "broken", "dies"]
+}
+
+test "tests that are explained equally well go by their failures, and then by name" {
+  history = history_of(["z!", "z!", "y!", "x!", "w?", "w?", "w?"])
+  (no_ending_fails, expected) = each((false, "z x y w"), (true, "w z x y"))
+  found = find(history, none, Settings { no_ending_fails })
+  expect found.map(finding => history.name(finding.test)).join(" ") == expected
 }
 
 fn cleaners(builds: [Str]) -> List<Text> {
@@ -95,6 +106,11 @@ fn orderings_for(builds: [Str]) -> List<Text> {
   finding_for_v(history).orderings().map(ordering => {
     "{ordering.purpose}: {ordering.tests.map(test => history.name(test)).join(" ")}"
   })
+}
+
+test "a cleaner's alternatives get orderings too" {
+  expect orderings_for(["p v!", "p v!", "p c d v", "v", "v", "v"])
+    == ["alone: v", "suspect: p v", "cleaner: p c v", "cleaner: p d v"]
 }
 
 test "a failure that needs two earlier tests gets an ordering with both, as they ran" {

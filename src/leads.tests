@@ -36,6 +36,10 @@ test "two separate causes each get a group, even with equal scores" {
   expect found(times(9, "ac") + times(9, "bd"), times(30, "e")) == ["a c", "b d"]
 }
 
+test "a second cause isn't judged on the misses that the first was in" {
+  expect found(times(90, "a") + times(4, "b"), times(9, "ab") + times(20, "")) == ["a", "b"]
+}
+
 test "a few samples give only a weak lead" { expect found(["ab"], ["b"]) == ["a?"] }
 
 test "a weak lead isn't added to a strong one" {

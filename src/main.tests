@@ -56,6 +56,14 @@ test "lives can be narrowed to a build, a worker or a test" with scenarios {
   })
 }
 
+test "lives keeps each build's processes together" with scenarios {
+  with_tool(() => {
+    log = "@ranbefore 1 w 5 boot\n@ranbefore 2 w 5 boot\n@ranbefore 1 x 5 boot\n"
+    expect run_command("lives -", input: log).stdout.lines().map(line => "{line.cut(':').0}")
+      == ["build 1, worker w, pid 5", "build 1, worker x, pid 5", "build 2, worker w, pid 5"]
+  })
+}
+
 test "damage is located, the rest is still shown, and the exit code is 1" with scenarios {
   with_tool(() => {
     write_file("logs/more.log", "hello\n@ranbefore 8 gw0 41 start\n")
@@ -72,6 +80,10 @@ test "warnings after the first 20 are counted" with scenarios {
   with_tool(() => {
     warnings = run_command("lives logs -", input: "@ranbefore ?\n".repeat(23)).stderr
     expect warnings.lines()[20..] == ["ranbefore: and 3 more damaged lines"]
+    for count in [20, 21] {
+      expect run_command("lives logs -", input: "@ranbefore ?\n".repeat(count)).stderr.lines().size
+        == count
+    }
   })
 }
 
@@ -195,6 +207,22 @@ test "a cleaner is shown under its suspect" with scenarios {
           passes again?  p c v
         shortest failure after suspect 1: run 2 of build 1, worker gw0, pid 41
       """
+  })
+}
+
+test "cleaners are numbered within their suspect" with scenarios {
+  with_tool(() => {
+    round: List<Str> = ["p v!", "p v!", "p v!", "p v!", "q v!", "q v!", "q c v", "q d v"]
+    builds = List.filled(12, round + List.filled(9, "c d v"[..])).flat_map(each => copy each)
+    expect suspects(builds).lines().filter(line => line.starts_with("    cleaner"))
+      == ["    cleaner 2.1: c", "    cleaner 2.2: d"]
+  })
+}
+
+test "more alternatives can be asked for" with scenarios {
+  with_tool(() => {
+    expect suspects(["a b c d e v!", "v"]).count("or else:") == 2
+    expect suspects(["a b c d e v!", "v"], "--alternatives 4").count("or else:") == 4
   })
 }
 
