@@ -150,7 +150,8 @@ fn rank(
   require effect != :neither
   claim every ranking in result {
     every accusation in ranking.listed {
-      has_witness(accusation.test, trials, effect, settings)
+      accusation.test != studied
+        and has_witness(accusation.test, trials, effect, settings)
         and has_exact_counts(accusation, trials, effect, settings)
     }
   }
@@ -208,6 +209,7 @@ fn find_cleaners(
     every cleaner in ranking.listed {
       has_exact_counts(cleaner, evidence.since(trials, suspect), :pass, settings)
         and passed_after_both(trials, suspect, cleaner.test)
+        and cleaner.test != victim
     }
   }
 
@@ -340,13 +342,16 @@ spec fn is_fair(
   settings: Settings,
 ) -> Bool {
   (every suspect in cause.suspects.listed {
-    (any place: Place {
-      is_failure_after(history, place, suspect.test, victim, settings)
-    }) and has_exact_counts(suspect, trials, :failure, settings)
+    suspect.test != victim
+      and has_exact_counts(suspect, trials, :failure, settings)
+      and any place: Place {
+        is_failure_after(history, place, suspect.test, victim, settings)
+      }
   })
     and every ranking in cause.cleaners {
       every cleaner in ranking.listed {
-        ran_between(history, cause.suspect(), cleaner.test, victim)
+        cleaner.test != victim
+          and ran_between(history, cause.suspect(), cleaner.test, victim)
           and has_exact_counts(cleaner, evidence.since(trials, cause.suspect()), :pass, settings)
       }
     }

@@ -87,6 +87,12 @@ test "a weak cleaner is only named if no run speaks against it" {
   expect cleaners(["p v!", "p v!", "p c v", "p v"]).is_empty()
 }
 
+test "a cleaner that fits every run is only strong if there are enough of them" {
+  (passes, is_strong) = each((1, false), (3, true))
+  history = history_of(List.filled(12, "p v!"[..]) + List.filled(passes, "p c v"[..]) + ["v"])
+  expect finding_for_v(history).causes[0].cleaners[0].best().is_strong == is_strong
+}
+
 test "a cleaner has to come after the suspect's last run" {
   expect cleaners(["p v!", "c p v", "p c p v"]).is_empty()
 }
