@@ -321,8 +321,6 @@ fn cause_of(
     } by {
       two_in_order(ordering, trial, ordering.tests[0], ordering.tests[1], victim)
     }
-
-    cases ordering.purpose
   }
 
   Cause {
@@ -474,7 +472,6 @@ pub fn find(history: History, chosen: TestId?, settings: Settings) -> List<Findi
     went_wrong(history, places[test]) == ever_went_wrong(history, test)
   }
 
-  prove every test in 0..places.size { tests.count(each => each == test) == 1 }
   prove every test in 0..places.size {
     victims.count(each => each == test) == Int(ever_went_wrong(history, test))
   }

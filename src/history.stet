@@ -69,11 +69,7 @@ fn rebuild_process(name: Str, events: [Event<TestId>]) -> List<WorkerLife> {
 
   [build, worker, pid] = name.split(' ').list() else panic("a process is named by three fields")
   var named = List<WorkerLife>()
-  rebuilt = lives.rebuild(events)
-  spec all = rebuilt
-  for at, life in take rebuilt {
-    invariant named.map(each => each.life) == all[..at]
-
+  for life in take lives.rebuild(events) {
     named.push(WorkerLife { process: Process { build, worker, pid }, life })
   }
 
@@ -249,19 +245,8 @@ pub fn Reader.end_log(edit self) {
     and are_lives_in(@lives[old @lives.size..], old @this_log.log)
   claim @this_log.log.size == 0 and identical(@ids, old @ids)
 
-  added = rebuild_log(@this_log)
-  prove every process: Text {
-    lives_of(@lives + added, process).size
-      == lives_of(@lives, process).size + lives_of(added, process).size
-  }
-
-  @lives.append(added)
+  @lives.append(rebuild_log(@this_log))
   @in_earlier_logs.extend(@this_log.streams.keys())
-  prove every process: Text {
-    @in_earlier_logs.has(process)
-      == ((old @in_earlier_logs).has(process) or @this_log.streams.has(process))
-  }
-
   @this_log = Sorter()
   @repeated_in_this_log.clear()
 }

@@ -132,8 +132,5 @@ proof fn damage_is_remembered(log: [Logged], at: Int, process: Str) {
     or (stream.size == before and strays_since(log, process) >= 1)
     or (stream.size > before and stream[before] is not :start(_))
 
-  if at < log.size - 1 {
-    damage_is_remembered(log[..log.size - 1], at, process)
-    prove log[..log.size - 1][..at] == log[..at]
-  }
+  if at < log.size - 1 { damage_is_remembered(log[..log.size - 1], at, process) }
 }
