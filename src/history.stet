@@ -105,7 +105,12 @@ fn rebuild_log(sorter: Sorter) -> List<WorkerLife> {
   all
 }
 
-pub fn Reader.new() -> Reader { Reader {} }
+pub fn Reader.new() -> Reader {
+  claim result.lives.size == 0 and result.this_log.log.size == 0
+  claim result.in_earlier_logs.size == 0 and result.repeated_in_this_log.size == 0
+
+  Reader {}
+}
 
 fn Reader.id_of(edit self, name: Str) -> TestId {
   claim @ids.keys().get(result) == name and (old @ids).keys().is_prefix_of(@ids.keys())
@@ -160,6 +165,11 @@ spec fn Reader.extends(self, before: Reader, added: Int) -> Bool {
 }
 
 fn Reader.add_entry(edit self, entry: events.Entry) -> Damage? {
+  claim result == :repeated_process or identical(@repeated_in_this_log, old @repeated_in_this_log)
+  claim every process in @repeated_in_this_log {
+    process == entry.process or (old @repeated_in_this_log).has(process)
+  }
+
   claim if @in_earlier_logs.has(entry.process) {
     @extends(old self, 0)
       and (result == :repeated_process or (old @repeated_in_this_log).has(entry.process))
@@ -244,6 +254,14 @@ pub fn Reader.end_log(edit self) {
   claim (old @lives).is_prefix_of(@lives)
     and are_lives_in(@lives[old @lives.size..], old @this_log.log)
   claim @this_log.log.size == 0 and identical(@ids, old @ids)
+
+  // Only a process that really was in an earlier log is taken as repeated, and each log reports it.
+  claim every process: Text {
+    @in_earlier_logs.has(process)
+      == ((old @in_earlier_logs).has(process) or (old @this_log.streams).has(process))
+  }
+
+  claim @repeated_in_this_log.size == 0
 
   @lives.append(rebuild_log(@this_log))
   @in_earlier_logs.extend(@this_log.streams.keys())
