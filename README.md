@@ -56,6 +56,9 @@ no two processes share all three fields. A process's lines have to be in one log
 | `boot` | A new process. It's only needed if a process ID can be used again, as in a container. |
 | `exit`, `crash` | The process ended. These are optional. |
 
+Write each line in one piece. An event that's torn or malformed may have been a restart, so it cuts
+the life of any process that it could have restarted (NOTES.md has the details).
+
 ## Reading a report
 - **For and against.** A run is for a suspect if it failed after it or passed without it, and against
   it otherwise. Runs that were skipped or have no ending are shown, but are neither. A cleaner's
@@ -73,15 +76,36 @@ time grows with the number of tests that ever failed. If all 5,000 did, it's 6 s
 100,000 did, in 20 builds, it's nearly two minutes.
 
 ## What's proved, and what's tested
-Proved, from each process's list of events onward:
-- A life never spans a restart. Every test that started is in exactly one life, in order.
+Proved, from the events that were read from each line to the lives:
+- However the lines are interleaved, a process's lives are rebuilt from its own events alone, in order,
+  and from one log. Every test that started in them is in exactly one life, under its own name.
+- A life never spans a restart, an unreadable event of its process, or an unreadable event between
+  two tests that could be any process's.
 - A run has passed only if the process's very next event says that this test passed. So a test with
   no ending is never counted as passed.
-- A suspect ran in the same life as a run that failed or had no ending, and before it.
-- A cleaner ran after its suspect and before a run that passed, in one life.
-- The counts of every suspect and cleaner are exact, and cover each of the test's runs once.
+- A line that's torn, malformed or out of place is found to be damaged, as is the first line of a
+  process that was in an earlier log. Printing the warning is only tested.
 
-Only tested: reading the lines, sorting them by process and reporting damage; the statistics, the
-ranking, and that a real polluter is found at all; what's in the orderings; and the printing. The
-tests compare printed counts with a separate model on generated logs, look for planted faults in a
-million runs, and run the orderings that are proposed for example/.
+Proved, from the lives to the findings that `suspects` prints:
+- Each test that failed or had no ending has exactly one finding. With `--test`, only that test has.
+- A suspect ran before a failure, in the same life. A run with no ending is only a failure with
+  `--no-ending-fails`.
+- A cleaner ran after its suspect and before a run that passed, in one life. No test is its own
+  suspect or cleaner.
+- A test's totals, the counts of every suspect and cleaner, and those without any numbered suspect
+  are exact. They count each run that they cover once.
+- The shortest failure is a real failure after that suspect, and none came sooner in its life.
+- An ordering has at most 8 tests. Apart from "passes alone?", they ran in that order in one life,
+  perhaps with others between, and the last one ended there as the ordering predicts.
+
+Only tested:
+- Reading the files, and finding and parsing the events in a line. The proofs take on trust what the
+  parser says of a line, and can't see a restart that left no trace in the log (see NOTES.md).
+- The statistics, the ranking and its ties, and that any suspect, cleaner or ordering is found at all.
+- Passing the options, the logs and the lives from one proved part to the next, the order of the
+  report, the printing and the exit code.
+
+The tests run the whole command on generated logs, two at a time, with damaged lines and both with and
+without `--no-ending-fails`. They compare its counts, orderings, shortest failures and warnings with a
+separate model. They also check the ranking against whole-number arithmetic, look for planted faults
+in a million runs, and run the orderings that are proposed for example/.
