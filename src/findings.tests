@@ -42,6 +42,15 @@ test "a pass and then a failure in one process both weigh in the ranking" {
   expect suspects(["v p v!"]) == ["p 2-0"]
 }
 
+// v fails one time in ten, wherever it is.
+test "running a suite twice in each process doesn't make a suspect" {
+  builds = List.filled(81, "v u v u"[..])
+    + List.filled(9, "v! u v u"[..])
+    + List.filled(9, "v u v! u"[..])
+    + ["v! u v! u"]
+  expect suspects(builds).is_empty()
+}
+
 test "alternatives past the limit are counted" {
   history = history_of(["a b c d v!", "v"])
   ranking = finding_for_v(history, Settings { max_alternatives: 1 }).causes[0].suspects
@@ -91,6 +100,15 @@ test "a cleaner that fits every run is only strong if there are enough of them" 
   (passes, is_strong) = each((1, false), (3, true))
   history = history_of(List.filled(12, "p v!"[..]) + List.filled(passes, "p c v"[..]) + ["v"])
   expect finding_for_v(history).causes[0].cleaners[0].best().is_strong == is_strong
+}
+
+// After p, v passes one time in ten, wherever it is.
+test "running a test twice in each process doesn't make a cleaner" {
+  builds = List.filled(81, "p v! u v!"[..])
+    + List.filled(9, "p v u v!"[..])
+    + List.filled(9, "p v! u v"[..])
+    + ["p v u v"]
+  expect cleaners(builds).is_empty()
 }
 
 test "a cleaner has to come after the suspect's last run" {
