@@ -1,3 +1,4 @@
+import ./chance { Chance, Table }
 import ./examples { history_of, id }
 
 fn finding_for_v(history: History, settings: Settings = Settings {}) -> Finding {
@@ -150,4 +151,70 @@ test "an ordering of more than 8 tests isn't proposed" {
 test "the example is the earliest failure in its process, of those after the suspect" {
   history = history_of(["x p y v!", "v!", "p z v!", "p v", "v", "x y z v", "x y z v", "p p p v!"])
   expect finding_for_v(history).causes[0].shortest_failure == Example { life: 2, tests_before: 2 }
+}
+
+table Word | text: Str {
+  a        | "a"
+  b        | "b"
+  c        | "c"
+  v_passes | "v"
+  v_fails  | "v!"
+}
+
+type Copies = Int where 1 <= it <= 12
+
+// A run of v. `earlier` has a letter for each test before it, and a hit is a run that's to be
+// explained.
+data Seen { earlier: Text, is_hit: Bool }
+
+fn runs_of_v(build: Str) -> List<Seen> {
+  var seen = List<Seen>(), earlier = ""
+  for word in build.words() {
+    if word.starts_with("v") { seen.push(Seen { earlier, is_hit: word == "v!" }) }
+    earlier.add(word.first_bytes(1))
+  }
+
+  seen
+}
+
+// Each ranking has to be borne out by the runs that the ones above it didn't come before.
+fn expect_borne_out(history: History, rankings: [Ranking], runs: [Seen]) {
+  var rest = copy runs
+  for ranking in rankings {
+    for accusation in ranking.listed {
+      after = rest.filter(run => run.earlier.contains(history.name(accusation.test)))
+      counts = Table {
+        hits: rest.count(run => run.is_hit),
+        misses: rest.count(run => not run.is_hit),
+        hits_with: after.count(run => run.is_hit),
+        misses_with: after.count(run => not run.is_hit),
+      }
+
+      expect counts.leans_to_hits()
+      if accusation.is_strong { expect Chance(counts).is_below_one_in(100) }
+    }
+
+    rest.retain(run => not run.earlier.contains(history.name(ranking.best().test)))
+  }
+}
+
+test "the runs bear out every accusation, however tests are repeated" (
+  lives: List<(List<Word>, Copies)>,
+) {
+  builds = lives.flat_map(((words, copies)) => {
+    List.filled(copies, words.map(word => word.text).join(" "))
+  }) + ["v"]
+
+  history = history_of(builds.map(build => build[..]))
+  runs = builds.flat_map(build => runs_of_v(build))
+  causes = finding_for_v(history).causes
+  expect_borne_out(history, causes.map(cause => cause.suspects), runs)
+  for cause in causes {
+    suspect = history.name(cause.suspect())[0]
+    since = runs.filter_map(run => {
+      Seen { earlier: try run.earlier.cut_last(suspect).1, is_hit: not run.is_hit }
+    })
+
+    expect_borne_out(history, cause.cleaners, since)
+  }
 }
