@@ -35,8 +35,8 @@
 - Of several events on one line, only the last is read.
 - Only the first 20 damaged lines are named, and the rest are counted.
 - A test is never its own suspect or cleaner. A test that came before all of its runs isn't a suspect.
-- A test's runs in one process that end the same way in a row are all counted, but weigh as one in
-  the ranking.
+- A test's runs in one process that end the same way in a row are all counted. The ranking weighs them
+  both as one and as many, and judges each suspect or cleaner by whichever says less for it.
 - Suspects are ranked by Fisher's exact test, and ties go by name. Chances are compared exactly, with
   each other and with the limits, so one of exactly 1% is weak. Each numbered suspect is chosen on the
   runs that the ones above it didn't come before, though its counts are of all the runs.

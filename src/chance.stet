@@ -102,3 +102,10 @@ pub fn Chance.is_below_one_in(self, n: Int) -> Bool {
   exact = @counts.exact_chance()
   exact.numerator.mul(nat(n)).compare(exact.denominator) < 0
 }
+
+// Returns the table that luck would explain more easily.
+pub fn weaker(one: Table, other: Table) -> Table {
+  require one.leans_to_hits()
+
+  if not other.leans_to_hits() or Chance(other).exceeds(Chance(one)) { other } else { one }
+}

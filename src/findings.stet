@@ -119,8 +119,6 @@ spec fn has_witness(test: TestId, trials: [Trial], effect: Verdict, settings: Se
   }
 }
 
-// Retries in one process that end the same way are one sample, or a single failure that was
-// retried a few times would look like strong evidence.
 fn samples_of(trials: [Trial], effect: Verdict, settings: Settings) -> leads.Samples {
   claim every runs in result.hits {
     any trial in trials {
@@ -128,15 +126,21 @@ fn samples_of(trials: [Trial], effect: Verdict, settings: Settings) -> leads.Sam
     }
   }
 
-  var hits = List<[Run]>(), misses = List<[Run]>(), previous: (Size, Verdict)? = none
+  var samples = leads.Samples { hits: [], misses: [] }, previous: (Size, Verdict)? = none
   for trial in trials {
     verdict = settings.verdict(trial.outcome)
-    if verdict == :neither or previous == (trial.life, verdict) { continue }
+    if verdict == :neither { continue }
+    is_repeat = previous == (trial.life, verdict)
     previous = (trial.life, verdict)
-    if verdict == effect { hits.push(trial.earlier) } else { misses.push(trial.earlier) }
+    match (verdict == effect, is_repeat) {
+      (true, false) => samples.hits.push(trial.earlier)
+      (true, true) => samples.repeated_hits.push(trial.earlier)
+      (false, false) => samples.misses.push(trial.earlier)
+      (false, true) => samples.repeated_misses.push(trial.earlier)
+    }
   }
 
-  leads.Samples { hits, misses }
+  samples
 }
 
 // Ranks the tests after which the studied test's trials tend to have the `effect`.

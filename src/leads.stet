@@ -15,8 +15,14 @@ const strong_odds = 100
 // A lead is an alternative to its round's best if its chance is at most this many times as large.
 const alternative_ratio = 20
 
-// Each sample is the runs that came before one run of the test under study.
-pub data Samples { hits: List<[Run]>, misses: List<[Run]> }
+// Each sample is the runs that came before one run of the test under study. A repeat ended the same
+// way as that test's previous run in its process.
+pub data Samples {
+  hits: List<[Run]>,
+  misses: List<[Run]>,
+  repeated_hits: List<[Run]> = [],
+  repeated_misses: List<[Run]> = [],
+}
 
 pub data Lead { test: TestId, is_strong: Bool }
 
@@ -59,20 +65,39 @@ fn presence(samples: [[Run]], test_count: Size) -> List<Int> {
 data Candidate { test: TestId, counts: Table }
 
 // Returns the tests that are in some of the samples and not in others.
+//
+// Each is judged with the repeats and without them, by whichever says less for it. With them, one
+// failure that was retried would look like many. Without them, a suite that runs twice would seem
+// to fail more in its second round, as a run there would only count if it differed from the first.
 fn candidates(samples: Samples, test_count: Size, studied: TestId) -> List<Candidate> {
   claim every each in result {
-    if each.counts.hits_with > 0 { is_eligible(each.test, samples.hits, studied) }
+    if each.counts.leans_to_hits() { is_eligible(each.test, samples.hits, studied) }
   }
 
   hits = samples.hits.size
   misses = samples.misses.size
   in_hits = presence(samples.hits, test_count)
   in_misses = presence(samples.misses, test_count)
-  var found = List<Candidate>()
+  in_repeated_hits = presence(samples.repeated_hits, test_count)
+  in_repeated_misses = presence(samples.repeated_misses, test_count)
+  var found = List<Candidate>(), judged = Map<(Table, Table), Table>()
   for id in 0..test_count {
     if id != studied and 0 < in_hits[id] + in_misses[id] < hits + misses {
       counts = Table { hits, misses, hits_with: in_hits[id], misses_with: in_misses[id] }
-      found.push(Candidate { test: TestId(id), counts })
+      with_repeats = Table {
+        hits: hits + samples.repeated_hits.size,
+        misses: misses + samples.repeated_misses.size,
+        hits_with: in_hits[id] + in_repeated_hits[id],
+        misses_with: in_misses[id] + in_repeated_misses[id],
+      }
+
+      weaker = if counts.leans_to_hits() and counts != with_repeats {
+        judged.get_or_insert_by((counts, with_repeats), () => chance.weaker(counts, with_repeats))
+      } else {
+        counts
+      }
+
+      found.push(Candidate { test: TestId(id), counts: weaker })
     }
   }
 
@@ -150,6 +175,8 @@ pub fn search(samples: Samples, names: [Text], studied: TestId) -> List<Group> {
 
     rest.hits.retain(runs => not includes(runs, next.best.test))
     rest.misses.retain(runs => not includes(runs, next.best.test))
+    rest.repeated_hits.retain(runs => not includes(runs, next.best.test))
+    rest.repeated_misses.retain(runs => not includes(runs, next.best.test))
     groups.push(next)
   }
 
