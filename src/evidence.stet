@@ -53,13 +53,38 @@ pub fn index(history: History) -> List<List<Place>> {
   by_test
 }
 
-// One run of the test under study, with the runs that came before it in its process.
-pub data Trial { life: Size, outcome: Outcome, earlier: [Run] }
+// One run of the test under study, with runs that came just before it in its process.
+pub data Trial { life: Size, at: Size, outcome: Outcome, earlier: [Run] }
+
+// Returns the position in the life of the first of the earlier runs.
+fn Trial.start(self) -> Int { @at - @earlier.size }
+
+// Whether this trial's earlier runs begin with all of the other's. A test can run very many times
+// in one life, and then only what's new has to be searched.
+pub fn Trial.continues(self, other: Trial) -> Bool {
+  @life == other.life and other.at <= @at and @start() == other.start()
+}
+
+// Trials from one life agree on what ran at each position in it.
+pub spec fn are_consistent(trials: [Trial]) -> Bool {
+  every one in trials {
+    every other in trials {
+      if one.life == other.life { agree(one, other) }
+    }
+  }
+}
+
+spec fn agree(one: Trial, other: Trial) -> Bool {
+  every at in max(one.start(), other.start())..min(one.at, other.at) {
+    one.earlier[at - one.start()] == other.earlier[at - other.start()]
+  }
+}
 
 spec fn trial_at(history: History, place: Place) -> Trial {
   runs = history.lives.get(place.life)?.life.runs else []
   Trial {
     life: place.life,
+    at: place.at,
     outcome: runs.get(place.at)?.outcome else :no_ending,
     earlier: runs.first_items(place.at),
   }
@@ -71,7 +96,7 @@ pub spec fn trials_of(history: History, places: [Place]) -> [Trial] {
 
 pub fn trials_at(history: History, places: [Place]) -> List<Trial> {
   from history
-  claim result == trials_of(history, places)
+  claim result == trials_of(history, places) and are_consistent(result)
   claim every i, place in places {
     result[i].life == place.life
       and result[i].outcome == history.lives[place.life].life.runs[place.at].outcome
@@ -80,14 +105,55 @@ pub fn trials_at(history: History, places: [Place]) -> List<Trial> {
 
   places.map(place => {
     runs = history.lives[place.life].life.runs[..]
-    Trial { life: place.life, outcome: runs[place.at].outcome, earlier: runs[..place.at] }
+    Trial {
+      life: place.life,
+      at: place.at,
+      outcome: runs[place.at].outcome,
+      earlier: runs[..place.at],
+    }
   })
 }
 
-pub fn includes(runs: [Run], test: TestId) -> Bool {
-  claim result == any run in runs { run.test == test }
+pub spec fn includes(runs: [Run], test: TestId) -> Bool {
+  any run in runs { run.test == test }
+}
 
-  runs.any(run => run.test == test)
+// Returns the position of the test's last run among each trial's earlier runs.
+fn last_runs(trials: [Trial], test: TestId) -> List<Int?> {
+  proved require are_consistent(trials)
+  claim result.size == trials.size
+  claim every i, trial in trials {
+    result[i] == trial.earlier.find_last_where(run => run.test == test)
+  }
+
+  var positions = List<Int?>()
+  for i, trial in trials {
+    (searched, so_far): (Int, Int?) = if i > 0 and trial.continues(trials[i - 1]) {
+      (trials[i - 1].earlier.size, positions[i - 1])
+    } else {
+      (0, none)
+    }
+
+    found = trial.earlier[searched..].find_last_where(run => run.test == test)
+    positions.push(found.map(at => searched + at) else so_far)
+  }
+
+  positions
+}
+
+// Returns the trials that came after the test, and those that didn't.
+pub fn split(take trials: List<Trial>, test: TestId) -> (List<Trial>, List<Trial>) {
+  proved require are_consistent(trials)
+  claim result.0 == (old trials).filter(trial => includes(trial.earlier, test))
+  claim result.1 == (old trials).filter(trial => not includes(trial.earlier, test))
+
+  var after = List<Trial>(), without = List<Trial>()
+  positions = last_runs(trials, test)
+  for i, trial in trials {
+    if positions[i] is none { without.push(trial) } else { after.push(trial) }
+  }
+
+  (after, without)
 }
 
 // `between` is what follows the test's last run in `runs`.
@@ -96,14 +162,6 @@ pub spec fn follows_last(between: [Run], runs: [Run], test: TestId) -> Bool {
     and runs[runs.size - between.size - 1].test == test
     and between == runs[runs.size - between.size..]
     and not includes(between, test)
-}
-
-fn runs_since(runs: [Run], test: TestId) -> [Run] {
-  require includes(runs, test)
-  claim follows_last(result, runs, test)
-
-  last = runs.find_last_where(run => run.test == test) else panic("the test is among the runs")
-  runs[last + 1..]
 }
 
 pub spec fn since(trials: [Trial], suspect: TestId) -> [Trial] {
@@ -116,15 +174,22 @@ pub spec fn since(trials: [Trial], suspect: TestId) -> [Trial] {
 // Keeps the trials that came after the suspect, each with only what ran since. A cleaner is no use
 // before the suspect, or if the suspect ran again after it.
 pub fn trials_since(trials: [Trial], suspect: TestId) -> List<Trial> {
+  proved require are_consistent(trials)
   spec after = trials.filter(trial => includes(trial.earlier, suspect))
-  claim result == since(trials, suspect) and result.size == after.size
+  claim result == since(trials, suspect) and result.size == after.size and are_consistent(result)
   claim every i, trial in result {
     trial.outcome == after[i].outcome and follows_last(trial.earlier, after[i].earlier, suspect)
   }
 
-  trials
-    .filter(trial => includes(trial.earlier, suspect))
-    .map(trial => Trial { ..trial, earlier: runs_since(trial.earlier, suspect) })
+  var kept = List<Trial>()
+  positions = last_runs(trials, suspect)
+  for i, trial in trials {
+    if positions[i] is some(last) {
+      kept.push(Trial { ..trial, earlier: trial.earlier[last + 1..] })
+    }
+  }
+
+  kept
 }
 
 pub data Tally { failed: Int = 0, passed: Int = 0, no_ending: Int = 0, skipped: Int = 0 }
@@ -162,15 +227,13 @@ pub spec fn is_exact(evidence: Evidence, trials: [Trial], test: TestId) -> Bool 
 }
 
 pub fn weigh(trials: [Trial], test: TestId) -> Evidence {
+  proved require are_consistent(trials)
   claim is_exact(result, trials, test)
 
   var after = Tally {}, without = Tally {}
-  for trial in trials {
-    if includes(trial.earlier, test) {
-      after.add(trial.outcome)
-    } else {
-      without.add(trial.outcome)
-    }
+  positions = last_runs(trials, test)
+  for i, trial in trials {
+    if positions[i] is none { without.add(trial.outcome) } else { after.add(trial.outcome) }
   }
 
   Evidence { after, without }

@@ -1,6 +1,6 @@
 // Works out, for each test that went wrong, which earlier tests to suspect.
 import parallel
-import ./evidence { Evidence, Place, Tally, Trial, includes }
+import ./evidence { Evidence, Place, Tally, Trial, are_consistent, includes }
 import ./history { History }
 import ./leads
 import ./lives { Outcome, Run, TestId }
@@ -93,6 +93,7 @@ spec fn has_exact_counts(
 
 fn accuse(lead: leads.Lead, trials: [Trial], effect: Verdict, settings: Settings) -> Accusation {
   require effect != :neither
+  proved require are_consistent(trials)
   claim result.test == lead.test and has_exact_counts(result, trials, effect, settings)
 
   counts = evidence.weigh(trials, lead.test)
@@ -120,11 +121,10 @@ spec fn has_witness(test: TestId, trials: [Trial], effect: Verdict, settings: Se
 }
 
 fn samples_of(trials: [Trial], effect: Verdict, settings: Settings) -> leads.Samples {
-  claim every runs in result.hits {
-    any trial in trials {
-      settings.verdict(trial.outcome) == effect and trial.earlier == runs
-    }
-  }
+  claim every hit in result.hits { trials.has(hit) and settings.verdict(hit.outcome) == effect }
+  claim every trial in result.misses { trials.has(trial) }
+  claim every trial in result.repeated_hits { trials.has(trial) }
+  claim every trial in result.repeated_misses { trials.has(trial) }
 
   var samples = leads.Samples { hits: [], misses: [] }, previous: (Size, Verdict)? = none
   for trial in trials {
@@ -133,10 +133,10 @@ fn samples_of(trials: [Trial], effect: Verdict, settings: Settings) -> leads.Sam
     is_repeat = previous == (trial.life, verdict)
     previous = (trial.life, verdict)
     match (verdict == effect, is_repeat) {
-      (true, false) => samples.hits.push(trial.earlier)
-      (true, true) => samples.repeated_hits.push(trial.earlier)
-      (false, false) => samples.misses.push(trial.earlier)
-      (false, true) => samples.repeated_misses.push(trial.earlier)
+      (true, false) => samples.hits.push(trial)
+      (true, true) => samples.repeated_hits.push(trial)
+      (false, false) => samples.misses.push(trial)
+      (false, true) => samples.repeated_misses.push(trial)
     }
   }
 
@@ -152,6 +152,7 @@ fn rank(
   settings: Settings,
 ) -> List<Ranking> {
   require effect != :neither
+  proved require are_consistent(trials)
   claim every ranking in result {
     every accusation in ranking.listed {
       accusation.test != studied
@@ -209,6 +210,7 @@ fn find_cleaners(
   suspect: TestId,
   settings: Settings,
 ) -> List<Ranking> {
+  proved require are_consistent(trials)
   claim every ranking in result {
     every cleaner in ranking.listed {
       has_exact_counts(cleaner, evidence.since(trials, suspect), :pass, settings)
@@ -271,6 +273,7 @@ fn cause_of(
   take cleaners: List<Ranking>,
   settings: Settings,
 ) -> Cause {
+  proved require are_consistent(trials)
   proved require every suspect in suspects.listed {
     has_witness(suspect.test, trials, :failure, settings)
   }
@@ -298,14 +301,18 @@ fn cause_of(
     }
   }
 
-  failures = trials
-    .filter(trial => settings.verdict(trial.outcome) == :failure)
-    .filter(trial => includes(trial.earlier, suspects.best().test))
-    .sorted_by(trial => trial.earlier.size)
-  shortest = failures.first() else panic("a suspect ran before some failure")
+  (after, _) = evidence.split(trials, suspects.best().test)
+  failures = after.filter(trial => settings.verdict(trial.outcome) == :failure)
+  shortest =
+    failures.min_by(trial => trial.earlier.size) else panic("a suspect ran before some failure")
+
+  // What ran before a life's first failure ran before its others too.
+  var first_failures = copy failures
+  first_failures.dedup_by(trial => trial.life)
+  first_failures.sort_by(trial => trial.earlier.size)
   suspect_ids = suspects.listed.map(each => each.test)
   cleaner_ids = cleaners.flat_map(ranking => ranking.listed.map(each => each.test))
-  proposed = orderings.for_cause(victim, suspect_ids, cleaner_ids, failures)
+  proposed = orderings.for_cause(victim, suspect_ids, cleaner_ids, first_failures)
   prove every id in suspect_ids { has_witness(id, trials, :failure, settings) }
   prove every id in cleaner_ids { passed_after_both(trials, suspect_ids[0], id) }
   prove every ordering in proposed { is_from_a_life(ordering, victim, trials, settings) } by {
@@ -391,6 +398,34 @@ spec fn is_sound(finding: Finding, history: History, places: [Place], settings: 
     }
 }
 
+spec fn after_none(trials: [Trial], causes: [Cause]) -> [Trial] {
+  trials.filter(trial => every cause in causes { not includes(trial.earlier, cause.suspect()) })
+}
+
+proof fn one_more_cause(trials: [Trial], causes: [Cause], next: Cause) {
+  claim after_none(trials, causes + [next])
+    == after_none(trials, causes).filter(trial => not includes(trial.earlier, next.suspect()))
+
+  if trials.size > 0 { one_more_cause(trials[..trials.size - 1], causes, next) }
+}
+
+fn unexplained_by(causes: [Cause], trials: [Trial]) -> List<Trial> {
+  from trials
+  proved require are_consistent(trials)
+  claim result == after_none(trials, causes)
+
+  var rest = copy trials
+  for done, cause in causes {
+    invariant rest == after_none(trials, causes[..done]) and are_consistent(rest)
+
+    proof one_more_cause(trials, causes[..done], cause)
+    prove causes[..done + 1] == causes[..done] + [cause]
+    rest = evidence.split(rest, cause.suspect()).1
+  }
+
+  rest
+}
+
 fn investigate(history: History, victim: TestId, places: [Place], settings: Settings) -> Finding {
   proved require evidence.lists_runs(history, victim, places)
   claim result.test == victim and is_sound(result, history, places, settings)
@@ -421,15 +456,11 @@ fn investigate(history: History, victim: TestId, places: [Place], settings: Sett
   prove every cause in causes { is_fair(cause, history, victim, trials, settings) }
   prove every cause in causes { has_shortest_failure(cause, history, victim, settings) }
 
-  unexplained = trials.filter(trial => {
-    not causes.any(cause => includes(trial.earlier, cause.suspect()))
-  })
-
   Finding {
     test: victim,
     total: evidence.tally(trials),
+    unexplained: evidence.tally(unexplained_by(causes, trials)),
     causes,
-    unexplained: evidence.tally(unexplained),
   }
 }
 

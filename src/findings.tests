@@ -143,6 +143,10 @@ test "a failure that needs two earlier tests gets an ordering with both, as they
   expect orderings_for(builds) == ["alone: v", "suspect: a v", "suspect: z v", "accomplices: b a v"]
 }
 
+test "a test that only ran before a process's later failure isn't offered as help" {
+  expect orderings_for(["a b v! c v!", "v"]).last() == "accomplices: a b v"
+}
+
 test "an ordering of more than 8 tests isn't proposed" {
   expect orderings_for(["a b c d e f g v!", "v"]).last() == "accomplices: a b c d e f g v"
   expect orderings_for(["a b c d e f g h v!", "v"]).last() == "suspect: c v"

@@ -5,8 +5,8 @@
 // somewhat linked to its failures. The search therefore works in rounds. Each one takes the best
 // lead and sets aside the samples that it was present in, and the next has to explain the rest.
 import ./chance { Chance, Table }
-import ./evidence { includes }
-import ./lives { Run, TestId }
+import ./evidence { Trial, are_consistent, includes }
+import ./lives { TestId }
 
 // A lead is strong if luck would give one as good, among all the tests tried, less than once in
 // this many times.
@@ -15,13 +15,32 @@ const strong_odds = 100
 // A lead is an alternative to its round's best if its chance is at most this many times as large.
 const alternative_ratio = 20
 
-// Each sample is the runs that came before one run of the test under study. A repeat ended the same
-// way as that test's previous run in its process.
+// The runs of the test under study, in order. A repeat ended the same way as the one before it in
+// its process.
 pub data Samples {
-  hits: List<[Run]>,
-  misses: List<[Run]>,
-  repeated_hits: List<[Run]> = [],
-  repeated_misses: List<[Run]> = [],
+  hits: List<Trial>,
+  misses: List<Trial>,
+  repeated_hits: List<Trial> = [],
+  repeated_misses: List<Trial> = [],
+}
+
+pub spec fn Samples.are_consistent(self) -> Bool {
+  are_consistent(@hits)
+    and are_consistent(@misses)
+    and are_consistent(@repeated_hits)
+    and are_consistent(@repeated_misses)
+}
+
+fn Samples.without(take self, test: TestId) -> Samples {
+  proved require @are_consistent()
+  claim result.are_consistent() and every hit in result.hits { (old @hits).has(hit) }
+
+  Samples {
+    hits: evidence.split(@hits, test).1,
+    misses: evidence.split(@misses, test).1,
+    repeated_hits: evidence.split(@repeated_hits, test).1,
+    repeated_misses: evidence.split(@repeated_misses, test).1,
+  }
 }
 
 pub data Lead { test: TestId, is_strong: Bool }
@@ -31,31 +50,42 @@ pub data Group { best: Lead, alternatives: List<Lead> }
 
 // Whether a test may be a lead at all. The test under study may not, since retries would make its
 // failures look like its own doing.
-pub spec fn is_eligible(test: TestId, hits: [[Run]], studied: TestId) -> Bool {
-  test != studied and any runs in hits { includes(runs, test) }
+pub spec fn is_eligible(test: TestId, hits: [Trial], studied: TestId) -> Bool {
+  test != studied and any hit in hits { includes(hit.earlier, test) }
 }
 
-pub spec fn all_eligible(group: Group, hits: [[Run]], studied: TestId) -> Bool {
+pub spec fn all_eligible(group: Group, hits: [Trial], studied: TestId) -> Bool {
   is_eligible(group.best.test, hits, studied)
     and every lead in group.alternatives { is_eligible(lead.test, hits, studied) }
 }
 
 // Returns how many of the samples each test is in, indexed by TestId.
-fn presence(samples: [[Run]], test_count: Size) -> List<Int> {
+fn presence(samples: [Trial], test_count: Size) -> List<Int> {
   claim result.size == test_count
   claim every id, count in result {
     if count > 0 {
-      any runs in samples {
-        any run in runs { run.test == id }
+      any sample in samples {
+        any run in sample.earlier { run.test == id }
       }
     }
   }
 
-  var counts = List.filled(test_count, 0), last_seen_in = List.filled(test_count, -1)
-  for at, runs in samples {
-    for run in runs {
-      if last_seen_in[run.test] != at { counts[run.test] += 1 }
-      last_seen_in[run.test] = at
+  var counts = List.filled(test_count, 0), counted_until = List.filled(test_count, 0)
+
+  // In a chain, each sample continues the one before it, so a test is in all from its first on.
+  var chain_end = 0
+  for at, sample in samples {
+    searched = if at < chain_end { samples[at - 1].earlier.size } else { 0 }
+    if at == chain_end {
+      chain_end += 1
+      while chain_end < samples.size and samples[chain_end].continues(samples[chain_end - 1]) {
+        chain_end += 1
+      }
+    }
+
+    for run in sample.earlier[searched..] {
+      if counted_until[run.test] != chain_end { counts[run.test] += chain_end - at }
+      counted_until[run.test] = chain_end
     }
   }
 
@@ -158,11 +188,12 @@ fn Group.has(self, test: TestId) -> Bool {
 
 // Returns a group for each strong lead. If there's none, it returns the best weak one's, if any.
 pub fn search(samples: Samples, names: [Text], studied: TestId) -> List<Group> {
+  proved require samples.are_consistent()
   claim every group in result { all_eligible(group, samples.hits, studied) }
 
   var rest = copy samples, groups = List<Group>()
   while search_round(rest, names, studied) is some(next) {
-    invariant every runs in rest.hits { samples.hits.has(runs) }
+    invariant rest.are_consistent() and every hit in rest.hits { samples.hits.has(hit) }
 
     if not next.best.is_strong {
       return if groups.is_empty() { [next] } else { groups }
@@ -173,10 +204,7 @@ pub fn search(samples: Samples, names: [Text], studied: TestId) -> List<Group> {
       Group { ..group, alternatives: group.alternatives.filter(lead => not next.has(lead.test)) }
     })
 
-    rest.hits.retain(runs => not includes(runs, next.best.test))
-    rest.misses.retain(runs => not includes(runs, next.best.test))
-    rest.repeated_hits.retain(runs => not includes(runs, next.best.test))
-    rest.repeated_misses.retain(runs => not includes(runs, next.best.test))
+    rest = rest.without(next.best.test)
     groups.push(next)
   }
 

@@ -1,3 +1,6 @@
+import ./examples
+import ./lives { Run }
+
 const names: List<Text> = ["v", "e", "d", "c", "b", "a"]
 
 // Each text is a sample, with a letter for each run.
@@ -7,15 +10,17 @@ fn runs_of(samples: [Str]) -> List<List<Run>> {
   }))
 }
 
+fn in_own_lives(samples: [List<Run>]) -> List<Trial> {
+  List.filled_by(samples.size, life => {
+    Trial { life, at: samples[life].size, outcome: :passed, earlier: samples[life] }
+  })
+}
+
 // Shows each group as its leads, with a "?" after a weak one.
 fn found(hits: [Str], misses: [Str]) -> List<Text> {
   hit_runs = runs_of(hits)
   miss_runs = runs_of(misses)
-  samples = Samples {
-    hits: hit_runs.map(runs => runs[..]),
-    misses: miss_runs.map(runs => runs[..]),
-  }
-
+  samples = Samples { hits: in_own_lives(hit_runs), misses: in_own_lives(miss_runs) }
   search(samples, names, studied: 0).map(group => {
     leads = [group.best] + group.alternatives
     leads.map(lead => names[lead.test] + if lead.is_strong { "" } else { "?" }).join(" ")
@@ -121,5 +126,18 @@ test "every two small tables are ranked as whole numbers rank them" {
       groups = found(samples_with(size, a.0, b.0), samples_with(size, a.1, b.1))
       expect groups[0] == expected.join(" ")
     }
+  }
+}
+
+type Letter = a | b | p | v
+
+test "a test is counted in just the samples that it ran before" (builds: List<List<Letter>>) {
+  lives = ["v p"] + builds.map(letters => letters.map(letter => "{letter}").join(" "))
+  history = examples.history_of(lives.map(life => life[..]))
+  trials = evidence.trials_at(history, evidence.index(history)[examples.id(history, "v")])
+  for samples in [trials, evidence.trials_since(trials, examples.id(history, "p"))] {
+    expect presence(samples, history.names.size) == List.filled_by(history.names.size, id => {
+      samples.count(sample => sample.earlier.any(run => run.test == id))
+    })
   }
 }
