@@ -251,6 +251,24 @@ test "no test is accused across a restart whose line is damaged" with scenarios 
   })
 }
 
+test "no test is accused across a restart whose marker is torn" with scenarios {
+  with_tool(() => {
+    log = """
+      @ranbefore 1 w 5 start a
+      @ranbefore 1 w 5 pass a
+      @ranbefore@ranbefore 1 x 6 boot
+       1 w 5 boot
+      @ranbefore 1 w 5 start v
+      @ranbefore 1 w 5 fail v
+
+      """
+    ran = run_command("suspects -", input: log + log_of(["v"]))
+    expect ran.stdout.lines()[2..]
+      == ["v: 1 failed, 1 passed", "  no suspect: no earlier test is linked to its failures"]
+    expect ran.exit_code == 1 and ran.stderr.lines().size == 1 and ran.stderr.contains(":4: ")
+  })
+}
+
 fn expect_model_agrees(steps: [(Source, Step)], no_ending_fails: Bool) {
   for at, log in model.logs_of(steps) { write_file("model/{at}.log", log) }
   ran = run_command(
