@@ -152,3 +152,34 @@ test "changing one byte of a log never turns a failure or a crash into a pass" {
     }
   }
 }
+
+// Returns the tests in each life of "1 w 5" that has any, and how many lines were damaged.
+fn read_text(log: Str) -> (List<Text>, Int) {
+  var reader = Reader(), damaged = 0
+  for line in log.lines() { damaged += Int(reader.add_line(line) is not none) }
+  history = reader.finish()
+  shown = history.lives
+    .filter(each => each.process.worker == "w" and each.life.runs.size > 0)
+    .map(each => each.life.runs.map(run => "{history.name(run.test)}").join(" "))
+  (shown, damaged)
+}
+
+test "a line that's torn at any byte is reported, and no life spans the restart" {
+  events: List<Str> = ["start a", "pass a", each("boot", "exit", "crash"), "start v", "fail v"]
+  lines = events.map(event => "@ranbefore 1 w 5 {event}\n")
+  intruder = each("@ranbefore 1 x 6 boot\n", "ok\n", "\n", ".\n12:00:01 ")
+  for torn in 1..lines.size {
+    for size in 1..lines[torn].size - 1 {
+      var log = copy lines
+      log[torn].insert(size, intruder)
+      (shown, damaged) = read_text(log.join(""))
+      expect damaged > 0 and not shown.any(life => life.starts_with("a") and life.contains("v"))
+    }
+  }
+}
+
+test "ordinary output isn't damage, even if it's much like an event" {
+  output = each("2 w 5 boot", "11 w 5 boot", "1 w 5 booted", "1 w 5", "w 5 boot", "see @ranbefore")
+  log = "@ranbefore 1 w 5 start a\n{output}\n@ranbefore 1 w 5 pass a\n@ranbefore 1 w 5 start v\n"
+  expect read_text(log) == (["a v"], 0)
+}
