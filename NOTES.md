@@ -8,9 +8,9 @@
 - **What is a "run" in the counts?** We take it as one execution of the failing test. One run of the
   whole suite is called a build.
 - **What if a restart leaves no trace?** Rule 1 can only cover what the log shows. If a process ID is
-  used again and the `boot` line is missing, has lost its marker or reads as another process's, the two
-  lives are taken as one. Where damage can be seen, we cut lives, and would rather miss a suspect than
-  accuse one across a restart.
+  used again and the `boot` line is missing or reads as another process's, the two lives are taken as
+  one. Where damage can be seen, we cut lives, and would rather miss a suspect than accuse one across a
+  restart.
 
 ## Rules that must always hold
 1. A test is only accused if it ran before a failure in the same worker process, with no restart
@@ -29,6 +29,8 @@
 - An event that's torn or malformed may have been a restart. If it names a process that its log has
   already shown, that life is cut there. Otherwise it's a stray, which could be any process's, and
   cuts each of the log's lives that's between tests. It takes two strays to cut one during a test.
+- A line with no marker is taken as a torn event if it has the three fields of a process that its log
+  has already shown, and then an event's word.
 - An ending with no start isn't counted at all.
 - If a process is in several logs, only the first counts, and the others are reported as damaged. A
   folder's logs are read in order of name, and links in it are skipped with a warning.

@@ -5,6 +5,7 @@
 // and may follow other text, such as a timestamp or a test's unfinished line of output.
 
 const marker = "@ranbefore "
+const event_words: List<Text> = ["boot", "start", "pass", "fail", "skip", "exit", "crash"]
 
 // Something that happened in a worker process. `Test` is a test's name, or a number for one.
 pub type Event<Test> =
@@ -52,6 +53,26 @@ pub fn process_named(text: [u8]) -> Str? {
   var rest = text
   for _ in 0..3 { rest = try rest.cut(' ').1 }
   text[..text.size - rest.size - 1].utf8()
+}
+
+// A tear in the marker leaves the rest of its event in a line that has none. Returns each
+// "BUILD WORKER PID" in the line that's followed by an event's word.
+pub fn processes_in(line: [u8]) -> List<Str> {
+  var processes = List<Str>()
+  for at in 1..line.size {
+    if line[at] != ' ' or not line[at - 1].is_digit() { continue }
+    word = line[at + 1..].cut(' ').0.trim_end()
+    if not event_words.any(each => each.bytes == word) { continue }
+
+    var start = at + 1
+    for _ in 0..3 {
+      start = (line[..max(start - 1, 0)].find_last(' ') else -1) + 1
+    }
+
+    if line[start..at].utf8() is some(process) { processes.push(process) }
+  }
+
+  processes
 }
 
 fn next_field(text: Str) -> (Str, Str) {

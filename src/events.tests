@@ -40,3 +40,9 @@ test "a damaged event names a process only if its ID is known to be whole" {
   expect process_named(concat(["7 gw0 41 crash ", [u8(0xff)]])) == "7 gw0 41"
   expect process_named(each("", "7 gw0", "7 gw0 41")) is none
 }
+
+test "what's left of an event after a tear in its marker names its process" {
+  word = each(event_words)
+  expect parse("7 gw0 41 {word} a").process == "7 gw0 41"
+  expect processes_in("{each("", " ", "12:00:01 efore ")}7 gw0 41 {word}\r") == ["7 gw0 41"]
+}

@@ -21,13 +21,14 @@ pub fn Process.label(self) -> Text {
 }
 
 // Why a line can't be taken at its word.
-pub type Damage = malformed(events.Malformed) | gap(lives.Gap) | torn | repeated_process
+pub type Damage = malformed(events.Malformed) | gap(lives.Gap) | torn | no_marker | repeated_process
 
 pub fn Damage.message(self) -> Str {
   match self {
     :malformed(problem) => problem.message
     :gap(gap) => gap.message
     :torn => "several events share this line, and only the last is read"
+    :no_marker => "this event has lost its marker, so it isn't read"
     :repeated_process => "this process was in an earlier log, so its lines here aren't counted"
   }
 }
@@ -196,9 +197,26 @@ spec fn is_lost(logged: Logged?, text: [u8]) -> Bool {
     and (each.process is none or each.process == events.process_named(text))
 }
 
+// A line with no marker is ordinary output, unless it has an event of a process in this log.
+fn Reader.add_unmarked(edit self, line: [u8]) -> Damage? {
+  claim @has_taken_unmarked(old self, line, result)
+
+  process = try events.processes_in(line).first_where(each => @this_log.streams.has(each))
+  @this_log.add_unreadable(process)
+  :no_marker
+}
+
+spec fn Reader.has_taken_unmarked(self, before: Reader, line: [u8], damage: Damage?) -> Bool {
+  named = events.processes_in(line).filter(each => before.this_log.streams.has(each))
+  if named.size == 0 { return @extends(before, 0) and damage is none }
+  @extends(before, 1)
+    and @this_log.log.last() == Logged { process: named[0], event: :lost }
+    and damage is not none
+}
+
 // Takes in the next line of the current log, and returns what's wrong with it, if anything.
 pub fn Reader.add_line(edit self, line: [u8]) -> Damage? {
-  claim if events.event_text(line) is none { @extends(old self, 0) and result is none }
+  claim if events.event_text(line) is none { @has_taken_unmarked(old self, line, result) }
 
   // The line's last event is logged for the process that it names, or else as lost.
   claim if events.event_text(line) is some(text) {
@@ -229,7 +247,7 @@ pub fn Reader.add_line(edit self, line: [u8]) -> Damage? {
     }
   }
 
-  text = try events.event_text(line)
+  text = events.event_text(line) else return @add_unmarked(line)
   torn = events.torn_texts(line)
   for done, piece in torn {
     invariant @extends(old self, done)
