@@ -269,6 +269,14 @@ test "no test is accused across a restart whose marker is torn" with scenarios {
   })
 }
 
+test "a log that stops in the middle of a name doesn't charge another test" with scenarios {
+  with_tool(() => {
+    ran = run_command("suspects -", input: log_of(["t1"]) + "@ranbefore 1 gw0 41 start t1")
+    expect ran.stdout.ends_with("No test failed or was left without an ending.\n")
+    expect ran.exit_code == 1 and ran.stderr.lines().size == 1 and ran.stderr.contains(":3: ")
+  })
+}
+
 fn expect_model_agrees(steps: [(Source, Step)], no_ending_fails: Bool) {
   for at, log in model.logs_of(steps) { write_file("model/{at}.log", log) }
   ran = run_command(
