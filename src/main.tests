@@ -277,6 +277,23 @@ test "a log that stops in the middle of a name doesn't charge another test" with
   })
 }
 
+test "a log that stops at any byte shows just what really ran" with scenarios {
+  log = log_of(["t1 t12! t123~"]).replace("\n", each("\n", "\r\n"))
+  whole: List<Str> = ["passed     t1", "failed     t12", "skipped    t123"]
+  with_tool(() => {
+    for size in 0..=log.size {
+      shown = run_command("lives -", input: log[..size]).stdout
+      runs = shown.lines().filter(line => line.starts_with("  "))
+      expect runs.size == (log[..size].count("\n") + 1) / 2
+      for at, run in runs {
+        has_ended = log[..size].lines().get(2 * at + 1)?.trim() == log.lines()[2 * at + 1]
+        name = whole[at].last_bytes(at + 2)
+        expect run.trim() == if has_ended { whole[at] } else { "no ending  {name}" }
+      }
+    }
+  })
+}
+
 fn expect_model_agrees(steps: [(Source, Step)], no_ending_fails: Bool) {
   for at, log in model.logs_of(steps) { write_file("model/{at}.log", log) }
   ran = run_command(
