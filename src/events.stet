@@ -27,6 +27,7 @@ pub table Malformed | message: Str {
   bad_pid           | "the process ID isn't a number"
   unknown_event     | "expected boot, start, pass, fail, skip, exit or crash"
   missing_test      | "the event names no test"
+  unfinished_name   | "the log stops in this line, so the test's name may be cut short"
 }
 
 // Returns what follows the line's last marker, or none for ordinary output.
@@ -86,8 +87,11 @@ fn test_name(rest: Str?) -> Str {
   name.trim()
 }
 
-// Reads the text that `event_text` found.
-pub fn parse(bytes: [u8]) -> Entry {
+// Reads the text that `event_text` found. Without a line break, nothing shows that a start has all
+// of its name. An ending doesn't need one, as it has to match its start.
+pub fn parse(bytes: [u8], has_line_break: Bool = true) -> Entry {
+  claim if succeeds and result.event is :start(_) { has_line_break }
+
   text = (bytes.utf8() else fail Malformed.not_utf8).trim_end()
   (_, after_build) = next_field(text)
   (_, after_worker) = next_field(after_build)
@@ -98,6 +102,7 @@ pub fn parse(bytes: [u8]) -> Entry {
   (word, rest) = after_pid.cut(' ')
   event: Event<Str> = match word {
     "boot" => :boot
+    "start" if not has_line_break => fail Malformed.unfinished_name
     "start" => :start(test_name(rest))
     "pass" => :passed(test_name(rest))
     "fail" => :failed(test_name(rest))

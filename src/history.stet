@@ -215,13 +215,13 @@ spec fn Reader.has_taken_unmarked(self, before: Reader, line: [u8], damage: Dama
 }
 
 // Takes in the next line of the current log, and returns what's wrong with it, if anything.
-pub fn Reader.add_line(edit self, line: [u8]) -> Damage? {
+pub fn Reader.add_line(edit self, line: [u8], has_line_break: Bool = true) -> Damage? {
   claim if events.event_text(line) is none { @has_taken_unmarked(old self, line, result) }
 
   // The line's last event is logged for the process that it names, or else as lost.
   claim if events.event_text(line) is some(text) {
     torn = events.torn_texts(line).size
-    if events.parse(text) returns entry {
+    if events.parse(text, has_line_break) returns entry {
       if @in_earlier_logs.has(entry.process) {
         @extends(old self, torn)
           and (result == :repeated_process or (old @repeated_in_this_log).has(entry.process))
@@ -234,7 +234,7 @@ pub fn Reader.add_line(edit self, line: [u8]) -> Damage? {
     }
   }
 
-  claim if events.event_text(line) is some(text) and events.parse(text) fails _ {
+  claim if events.event_text(line) is some(text) and events.parse(text, has_line_break) fails _ {
     @extends(old self, events.torn_texts(line).size + 1)
       and is_lost(@this_log.log.last(), text)
       and result is not none
@@ -258,7 +258,7 @@ pub fn Reader.add_line(edit self, line: [u8]) -> Damage? {
     @this_log.add_unreadable(events.process_named(piece))
   }
 
-  entry = events.parse(text) catch problem {
+  entry = events.parse(text, has_line_break) catch problem {
     @this_log.add_unreadable(events.process_named(text))
     return :malformed(problem)
   }

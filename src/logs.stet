@@ -18,12 +18,28 @@ type Loader {
 
 pub fn warn(message: Str) { Log.line("ranbefore: {system.unquoted_line(message)}") }
 
+// Like `input.each_line`, but it also tells `handle` whether the line ended with a line break.
+fn each_line(take input: io.Reader, handle: fn([u8], Bool)) {
+  var searched = 0
+  while input.fill(searched + 1) > searched {
+    if input.buffered()[searched..].find('\n') is some(more) {
+      handle(input.buffered()[..searched + more], true)
+      input.skip(searched + more + 1)
+      searched = 0
+    } else {
+      searched = input.buffered().size
+    }
+  }
+
+  if searched > 0 { handle(input.buffered(), false) }
+}
+
 fn Loader.read_log(edit self, name: Str, take input: io.Reader) {
   var line_number = 0, has_events = false
-  input.each_line(line => {
+  each_line(input, (line, has_line_break) => {
     line_number += 1
     has_events = has_events or events.event_text(line) is not none
-    if @reader.add_line(line) is some(damage) {
+    if @reader.add_line(line, has_line_break) is some(damage) {
       @damaged_lines += 1
       if @damaged_lines <= max_warnings_shown { warn("{name}:{line_number}: {damage.message()}") }
     }

@@ -89,7 +89,7 @@ test "warnings after the first 20 are counted" with scenarios {
 
 test "a log can't send control codes to the terminal" with scenarios {
   with_tool(() => {
-    shown = run_command("lives -", input: "@ranbefore 7\u{1b} w 1 start \u{1b}[2J").stdout
+    shown = run_command("lives -", input: "@ranbefore 7\u{1b} w 1 start \u{1b}[2J\n").stdout
     expect shown.contains("[2J") and not shown.contains("\u{1b}")
   })
 }
