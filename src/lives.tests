@@ -38,6 +38,11 @@ test "a process that crashes before its first test has a life" {
   expect shown([]).is_empty()
 }
 
+test "a process has a life even if its end is all that it logged" {
+  expect shown([:crash]) == ["crashed"]
+  expect shown([:exit]) == ["exited"]
+}
+
 test "a gap is found where a line is missing" {
   expect gap_before(:passed(1), :start(1)) is none and gap_before(:start(1), none) is none
   expect gap_before(:passed(1), each(none, :start(2), :passed(1), :boot)) == :start_is_missing
