@@ -124,6 +124,24 @@ pub fn rebuild(events: [Event<TestId>]) -> List<Life> {
     }
   }
 
+  // A life is said to end as the log says.
+  claim every life in result {
+    next = events.get(life.next_event())
+    (life.end == :crashed) == (next == :crash)
+      and (life.end == :exited) == (next == :exit)
+      and (life.end == :restarted) == (next == :boot)
+      and (life.end == :log_ends) == (next is none)
+  }
+
+  // Every exit and crash ends a life, unless the process had just ended or its lines were damaged.
+  claim every at, event in events {
+    if event is :exit | :crash {
+      (any life in result { life.next_event() == at })
+        or events.get(at - 1) is some(:exit | :crash | :lost)
+        or has_gap_at(events, at - 1)
+    }
+  }
+
   // A life is only cut short at an unreadable event or a gap, which are both reported.
   claim every life in result {
     if life.end == :lines_lost {
