@@ -32,6 +32,7 @@
 - A line with no marker is taken as a torn event if it has the three fields of a process that its log
   has already shown, and then an event's word.
 - A `start` in a log's last line is taken as torn if no line break follows it.
+- If a process logs several of `exit` and `crash` in a row, the first says how it ended.
 - An ending with no start isn't counted at all.
 - If a process is in several logs, only the first counts, and the others are reported as damaged. A
   folder's logs are read in order of name, and links in it are skipped with a warning.

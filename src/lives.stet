@@ -105,6 +105,13 @@ pub spec fn is_rebuilt(events: [Event<TestId>], lives: [Life]) -> Bool {
     }
 }
 
+// A life ends at this event, unless the process had just ended or its lines were damaged.
+spec fn is_between_lives(events: [Event<TestId>], lives: [Life], at: Int) -> Bool {
+  (any life in lives { life.next_event() == at })
+    or events.get(at - 1) is some(:exit | :crash | :lost)
+    or has_gap_at(events, at - 1)
+}
+
 pub fn rebuild(events: [Event<TestId>]) -> List<Life> {
   claim is_rebuilt(events, result)
 
@@ -133,13 +140,9 @@ pub fn rebuild(events: [Event<TestId>]) -> List<Life> {
       and (life.end == :log_ends) == (next is none)
   }
 
-  // Every exit and crash ends a life, unless the process had just ended or its lines were damaged.
+  // No exit or crash is passed over.
   claim every at, event in events {
-    if event is :exit | :crash {
-      (any life in result { life.next_event() == at })
-        or events.get(at - 1) is some(:exit | :crash | :lost)
-        or has_gap_at(events, at - 1)
-    }
+    if event is :exit | :crash { is_between_lives(events, result, at) }
   }
 
   // A life is only cut short at an unreadable event or a gap, which are both reported.
@@ -149,8 +152,18 @@ pub fn rebuild(events: [Event<TestId>]) -> List<Life> {
     }
   }
 
+  // A process that logs no boot can end before its first test.
   var lives = List<Life>(), at = 0
+  if events.first() is some(:exit | :crash) { lives.push(read_life(events, 0)) }
   while at < events.size {
+    invariant every done in 0..=at {
+      if events.get(done) is some(:exit | :crash) { is_between_lives(events, lives, done) }
+    }
+
+    invariant if events.get(at) is some(:passed(_) | :failed(_) | :skipped(_)) {
+      has_gap_at(events, at)
+    }
+
     if events[at] is :boot | :start(_) {
       life = read_life(events, if events[at] is :boot { at + 1 } else { at })
       at = life.next_event()
