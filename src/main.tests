@@ -64,6 +64,16 @@ test "lives keeps each build's processes together" with scenarios {
   })
 }
 
+test "lives shows a worker's processes in the order they ran, if an ID comes back" with scenarios {
+  with_tool(() => {
+    log = [(5, "a"), (6, "b"), (5, "c")].map(
+      ((pid, name)) => "@ranbefore 1 w {pid} boot\n@ranbefore 1 w {pid} start {name}\n"
+    )
+    shown = run_command("lives -", input: log.join("")).stdout
+    expect shown.lines().filter_map(line => line.strip_prefix("  no ending  ")) == ["a", "b", "c"]
+  })
+}
+
 test "damage is located, the rest is still shown, and the exit code is 1" with scenarios {
   with_tool(() => {
     write_file("logs/more.log", "hello\n@ranbefore 8 gw0 41 start\n")
