@@ -2,10 +2,12 @@
 import printf
 import ./events { Event }
 import ./lives { Life, TestId }
-import ./streams { Logged, Sorter }
+import ./streams { Logged, Sorter, Stream }
 
 pub data Process { build: Text, worker: Text, pid: Text }
-pub data WorkerLife { process: Process, life: Life }
+
+// Of two lives, the one that began first in the logs has the smaller `time`.
+pub data WorkerLife { process: Process, life: Life, time: Int }
 
 // `names` is indexed by TestId. The lives are in the order in which their processes first appear.
 pub data History { names: List<Text>, lives: List<WorkerLife> }
@@ -64,14 +66,18 @@ spec fn are_lives_in(added: [WorkerLife], log: [Logged]) -> Bool {
   }
 }
 
-fn rebuild_process(name: Str, events: [Event<TestId>]) -> List<WorkerLife> {
+fn rebuild_process(name: Str, stream: Stream) -> List<WorkerLife> {
   claim every each in result { each.process.is_named(name) }
-  claim lives.is_rebuilt(events, result.map(each => each.life))
+  claim lives.is_rebuilt(stream.events, result.map(each => each.life))
 
   [build, worker, pid] = name.split(' ').list() else panic("a process is named by three fields")
   var named = List<WorkerLife>()
-  for life in take lives.rebuild(events) {
-    named.push(WorkerLife { process: Process { build, worker, pid }, life })
+  for life in take lives.rebuild(stream.events) {
+    named.push(WorkerLife {
+      process: Process { build, worker, pid },
+      time: stream.time_of(life),
+      life,
+    })
   }
 
   named
@@ -93,7 +99,7 @@ fn rebuild_log(sorter: Sorter) -> List<WorkerLife> {
       }
     }
 
-    added = rebuild_process(name, stream.events)
+    added = rebuild_process(name, stream)
     prove lives_of(added, name) == added.map(each => each.life)
     prove every process: Text { process == name or lives_of(added, process).size == 0 }
     prove every process: Text {
@@ -283,7 +289,7 @@ pub fn Reader.end_log(edit self) {
 
   @lives.append(rebuild_log(@this_log))
   @in_earlier_logs.extend(@this_log.streams.keys())
-  @this_log = Sorter()
+  @this_log = Sorter(@this_log.time)
   @repeated_in_this_log.clear()
 }
 

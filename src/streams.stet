@@ -3,7 +3,7 @@
 // An event that can't be read may have been a restart, so each stream that it may belong to gets a
 // `lost` event, which no life goes past.
 import ./events { Event }
-import ./lives { Gap, TestId }
+import ./lives { Gap, Life, TestId }
 
 // An event of the log, which is `lost` if it couldn't be read. It's a stray if it could be any
 // process's, and then `process` is none.
@@ -36,14 +36,28 @@ pub spec fn ends_in_gap(log: [Logged], process: Str) -> Bool {
   lives.has_gap_at(stream, stream.size - 1)
 }
 
+// A stream's event at `at` may begin a life, and came after `time` others in all the logs.
+pub data Opening { at: Size, time: Int }
+
 // `strays_before` is how many strays the log had before the last of the events.
-pub data Stream { events: List<Event<TestId>> = [], strays_before: Int }
+pub data Stream {
+  events: List<Event<TestId>> = [],
+  openings: List<Opening> = [],
+  strays_before: Int,
+}
+
+// Returns when one of the stream's lives began, as a count of the events before it in all the logs.
+pub fn Stream.time_of(self, life: Life) -> Int {
+  began = life.first_event - Int(@events.get(life.first_event - 1) == :boot)
+  @openings[@openings.partition_point(opening => opening.at <= began) - 1].time
+}
 
 // Strays are only counted, and each stream catches up at its next event, since a log can have very
 // many of both.
 pub type Sorter {
   pub readonly log: ProofOnly<List<Logged>> = proof_only([]),
   pub readonly streams: Map<Text, Stream> = Map(),
+  pub readonly time: Int,
   strays: Int = 0,
 }
   claim every process: Text { @streams.has(process) == (stream_of(@log, process).size > 0) }
@@ -52,10 +66,11 @@ pub type Sorter {
       and @strays - stream.strays_before == strays_since(@log, process)
   }
 
-pub fn Sorter.new() -> Sorter {
+// `time` is the number of events in earlier logs.
+pub fn Sorter.new(time: Int = 0) -> Sorter {
   claim result.log.size == 0 and result.streams.size == 0
 
-  Sorter {}
+  Sorter { time }
 }
 
 // Whether this many strays, just before the event, could hide a restart that nothing else shows.
@@ -78,7 +93,13 @@ pub fn Sorter.add(edit self, process: Str, event: Event<TestId>) -> Gap? {
   @log = proof_only(@log + [Logged { process, event }])
   edit stream = @streams.get_or_insert(process, Stream { strays_before: @strays })
   if could_hide_restart(@strays - stream.strays_before, event) { stream.events.push(:lost) }
-  gap = lives.gap_before(event, stream.events.last())
+  previous = stream.events.last()
+  gap = lives.gap_before(event, previous)
+  if event is :boot or gap is not none or previous is none | some(:exit | :crash | :lost) {
+    stream.openings.push(Opening { at: stream.events.size, time: @time })
+  }
+
+  @time += 1
   stream.events.push(event)
   stream.strays_before = @strays
   gap

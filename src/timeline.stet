@@ -12,7 +12,8 @@ fn Filter.allows(self, each: WorkerLife) -> Bool {
     and (@test is none or each.life.runs.any(run => @test == run.test))
 }
 
-// Returns the positions of the lives to list, with each build's together, and each worker's.
+// Returns the positions of the lives to list, with each build's together, and each worker's in
+// the order in which they began.
 pub fn select(history: History, filter: Filter) -> List<Int> {
   var builds = Map<Str, Map<Str, List<Int>>>()
   for at, each in history.lives {
@@ -23,7 +24,9 @@ pub fn select(history: History, filter: Filter) -> List<Int> {
 
   var selected = List<Int>()
   for _, workers in builds {
-    for _, positions in workers { selected.extend(positions) }
+    for _, positions in workers {
+      selected.append(positions.sorted_by(at => history.lives[at].time))
+    }
   }
 
   selected
