@@ -48,6 +48,7 @@
 - A weak suspect is only numbered if there's no strong one. A weak cleaner is only numbered if no run
   is against it.
 - Cleaners are sought for numbered suspects alone, in what ran since the suspect's last run.
-- An ordering has at most 8 tests, and its names are quoted for a shell.
+- An ordering has at most 8 tests, and its names are quoted for a shell. A character that isn't safe to
+  show is written there as `"$(printf '\011')"`, and in the rest of the report as U+FFFD.
 - The report lists tests with a strong suspect first, then those with a weak one, then the rest, and
   within each by their number of failures.

@@ -94,10 +94,27 @@ fn why_no_suspect(total: Tally, settings: Settings) -> Str {
   }
 }
 
+// A character that isn't safe to show is left for the shell to make from its bytes.
+fn shell_word(name: Str) -> Text {
+  var word = "", plain = ""
+  for char in name.chars {
+    if char.is_unsafe_to_print() {
+      if not plain.is_empty() { word.add(shlex.quote(plain)) }
+      plain = ""
+      escapes = "{char}".bytes.map(byte => "\\{byte.to_radix(8, 3)}").join("")
+      word.add("\"$(printf '{escapes}')\"")
+    } else {
+      plain.push_char(char)
+    }
+  }
+
+  if plain.is_empty() { word } else { word + shlex.quote(plain) }
+}
+
 // The names are quoted for a shell, so that a line can be pasted after a test runner's command.
 fn orderings_text(history: History, finding: Finding) -> Text {
   rows: List<List<Text>> = finding.orderings().map(ordering => {
-    names = ordering.tests.map(test => shlex.quote(history.name(test)))
+    names = ordering.tests.map(test => shell_word(history.name(test)))
     ["{ordering.purpose.question}", names.join(" ")]
   })
 
