@@ -203,6 +203,11 @@ spec fn passed_after_both(trials: [Trial], first: TestId, second: TestId) -> Boo
   }
 }
 
+// The cleaner is another test, and a run passed after it with no run of the suspect between them.
+spec fn may_undo(cleaner: TestId, suspect: TestId, trials: [Trial], settings: Settings) -> Bool {
+  cleaner != suspect and has_witness(cleaner, evidence.since(trials, suspect), :pass, settings)
+}
+
 fn find_cleaners(
   names: [Text],
   victim: TestId,
@@ -216,6 +221,7 @@ fn find_cleaners(
       has_exact_counts(cleaner, evidence.since(trials, suspect), :pass, settings)
         and passed_after_both(trials, suspect, cleaner.test)
         and cleaner.test != victim
+        and may_undo(cleaner.test, suspect, trials, settings)
     }
   }
 
@@ -360,6 +366,7 @@ spec fn is_fair(
     and every ranking in cause.cleaners {
       every cleaner in ranking.listed {
         cleaner.test != victim
+          and may_undo(cleaner.test, cause.suspect(), trials, settings)
           and ran_between(history, cause.suspect(), cleaner.test, victim)
           and has_exact_counts(cleaner, evidence.since(trials, cause.suspect()), :pass, settings)
       }
