@@ -1,16 +1,24 @@
 # Notes
 
 ## Open questions
+- **How should a run after a cut be counted?** Where damage cuts a life, nothing says whether the
+  process restarted. We count the later runs as "without" the earlier tests. If it didn't restart, rule
+  3 is broken, in either direction: 20 failures after p, and 20 passes after p and a stray line, give
+  "strong evidence: 40 for, 0 against" where there's no link. The lines are reported and the exit code
+  is 1, but the counts aren't marked. The alternative is a third row, "not known", that's neither for
+  nor against and is left out of the ranking. That would discard much of a badly damaged log.
 - **Which logs?** SPEC.md names no format. Test runners' own output seldom says which process
   started a test, so the program reads one marked line for each event, from a hook in the runner.
 - **Is a test with no ending a failure?** SPEC.md only says that it isn't a pass. A canceled build
   leaves one too, so it's counted apart, as neither, unless the user asks.
 - **What is a "run" in the counts?** We take it as one execution of the failing test. One run of the
   whole suite is called a build.
-- **What if a restart leaves no trace?** Rule 1 can only cover what the log shows. If a process ID is
-  used again and the `boot` line is missing or reads as another process's, the two lives are taken as
-  one. Where damage can be seen, we cut lives, and would rather miss a suspect than accuse one across a
-  restart.
+- **What if damage reads as a good event?** Rules 1 and 2 can only cover what the log shows. If a
+  process ID is used again and the `boot` line is missing or reads as another process's (a progress dot
+  makes `1 w. 5 boot`), the two lives are taken as one. And if two workers in the same test both write
+  their lines in pieces, one's `pass` can land after the other's fields. A field that's new for each
+  process, and a checksum, would close these, but would change the format. Where damage can be seen,
+  we cut lives, and would rather miss a suspect than accuse one across a restart.
 
 ## Rules that must always hold
 1. A test is only accused if it ran before a failure in the same worker process, with no restart
@@ -31,6 +39,7 @@
   cuts each of the log's lives that's between tests. It takes two strays to cut one during a test.
 - A line with no marker is taken as a torn event if it has the three fields of a process that its log
   has already shown, and then an event's word.
+- `lives` lists a worker's processes in the order in which they began in the logs.
 - A `start` in a log's last line is taken as torn if no line break follows it.
 - If a process logs several of `exit` and `crash` in a row, the first says how it ended.
 - An ending with no start isn't counted at all.

@@ -56,15 +56,17 @@ no two processes share all three fields. A process's lines have to be in one log
 | `boot` | A new process. It's only needed if a process ID can be used again, as in a container. |
 | `exit`, `crash` | The process ended. These are optional. |
 
-Write each line in one piece. An event that's torn or malformed may have been a restart, so it cuts
-the life of any process that it could have restarted (NOTES.md has the details).
+Write each line in one piece, with its line break. An event that's torn or malformed may have been a
+restart, so it cuts the life of any process that it could have restarted (NOTES.md has the details).
+Runs after a cut count as "without" the tests before it, so if there are warnings, the counts can
+overstate a link as well as understate it.
 
 ## Reading a report
 - **For and against.** A run is for a suspect if it failed after it or passed without it, and against
   it otherwise. Runs that were skipped or have no ending are shown, but are neither. A cleaner's
   counts are of the runs after its suspect.
 - **Strong evidence** means that luck would give so clear a link less than 1% of the time, allowing
-  for the number of tests compared. Weak evidence is only a guess: a test that fails at random
+  for the number of tests compared for that one failing test. Weak evidence is only a guess: a test that fails at random
   usually gets one. Even a strong link isn't proof, so try the orderings.
 - **Numbered suspects** explain different failures. **Or else** marks a test that the logs can hardly
   tell from the one above it, such as a neighbor in the same file.
@@ -73,7 +75,7 @@ the life of any process that it could have restarted (NOTES.md has the details).
 
 On four cores, 1,000 builds of 5,000 tests on 8 workers (390 MB of logs) take 1.5 s and 160 MB. The
 time grows with the number of tests that ever failed. If all 5,000 did, it's 6 s, and if all of
-100,000 did, in 20 builds, it's nearly two minutes.
+100,000 did, in 20 builds, it's two or three minutes.
 
 ## What's proved, and what's tested
 Proved, from the events that were read from each line to the lives:
@@ -81,19 +83,22 @@ Proved, from the events that were read from each line to the lives:
   and from one log. Every test that started in them is in exactly one life, under its own name.
 - A life never spans a restart, an unreadable event of its process, or an unreadable event between
   two tests that could be any process's.
+- A life is only said to have exited, crashed or restarted if its next event says so. Each `exit` and
+  `crash` ends a life, unless it comes straight after another or after damage.
 - A run has passed only if the process's very next event says that this test passed. So a test with
   no ending is never counted as passed.
-- A line that's torn, malformed or out of place is found to be damaged, as is the first line of a
-  process that was in an earlier log. Printing the warning is only tested.
+- A line is found to be damaged if the parser says that it's torn or malformed, if it ends a test that
+  wasn't running or starts one during another, or if it's the first of a process that was in an earlier
+  log. Printing the warning is only tested.
 
 Proved, from the lives to the findings that `suspects` prints:
 - Each test that failed or had no ending has exactly one finding. With `--test`, only that test has.
 - A suspect ran before a failure, in the same life. A run with no ending is only a failure with
   `--no-ending-fails`.
-- A cleaner ran after its suspect and before a run that passed, in one life. No test is its own
-  suspect or cleaner.
+- A cleaner ran after its suspect and before a run that passed, in one life, with no other run of the
+  suspect between them. No test is its own suspect or cleaner.
 - A test's totals, the counts of every suspect and cleaner, and those without any numbered suspect
-  are exact. They count each run that they cover once.
+  are exact for the lives as they were rebuilt, cuts included. They count each run that they cover once.
 - The shortest failure is a real failure after that suspect, and none came sooner in its life.
 - An ordering has at most 8 tests. Apart from "passes alone?", they ran in that order in one life,
   perhaps with others between, and the last one ended there as the ordering predicts.
@@ -101,11 +106,13 @@ Proved, from the lives to the findings that `suspects` prints:
 Only tested:
 - Reading the files, and finding and parsing the events in a line. The proofs take on trust what the
   parser says of a line, and can't see a restart that left no trace in the log (see NOTES.md).
-- The statistics, the ranking and its ties, and that any suspect, cleaner or ordering is found at all.
+- The statistics, the ranking and its ties, that an accusation's counts speak for it, and that any
+  suspect, cleaner or ordering is found at all.
 - Passing the options, the logs and the lives from one proved part to the next, the order of the
-  report, the printing and the exit code.
+  report and of a worker's processes, the printing and the exit code.
 
 The tests run the whole command on generated logs, two at a time, with damaged lines and both with and
 without `--no-ending-fails`. They compare its counts, orderings, shortest failures and warnings with a
 separate model. They also check the ranking against whole-number arithmetic, look for planted faults
-in a million runs, and run the orderings that are proposed for example/.
+in a million runs, tear a line and stop a log at every byte, time processes that repeat one test half
+a million times, and run the orderings that are proposed for example/.
