@@ -253,12 +253,6 @@ spec fn is_from_a_life(
   }
 }
 
-proof fn one_in_order(ordering: Ordering, trial: Trial, suspect: TestId, victim: TestId) {
-  claim if ordering.tests == [suspect, victim] and includes(trial.earlier, suspect) {
-    ordering.replays(trial, victim)
-  }
-}
-
 proof fn two_in_order(
   ordering: Ordering,
   trial: Trial,
@@ -326,8 +320,6 @@ fn cause_of(
       if ordering.purpose == :suspect and includes(trial.earlier, ordering.tests[0]) {
         ordering.replays(trial, victim)
       }
-    } by {
-      one_in_order(ordering, trial, ordering.tests[0], victim)
     }
 
     prove every trial in trials {
@@ -426,7 +418,6 @@ fn unexplained_by(causes: [Cause], trials: [Trial]) -> List<Trial> {
     invariant rest == after_none(trials, causes[..done]) and are_consistent(rest)
 
     proof one_more_cause(trials, causes[..done], cause)
-    prove causes[..done + 1] == causes[..done] + [cause]
     rest = evidence.split(rest, cause.suspect()).1
   }
 
