@@ -88,8 +88,9 @@ Proved, from the events that were read from each line to the lives:
 - A run has passed only if the process's very next event says that this test passed. So a test with
   no ending is never counted as passed.
 - A line is found to be damaged if the parser says that it's torn or malformed, if it ends a test that
-  wasn't running or starts one during another, or if it's the first of a process that was in an earlier
-  log. Printing the warning is only tested.
+  its life wasn't running, or if it starts one while its life was running another. Of a process that was
+  in an earlier log, the first line is found to be damaged and the rest are passed over.
+  Printing the warning is only tested.
 
 Proved, from the lives to the findings that `suspects` prints:
 - Each test that failed or had no ending has exactly one finding. With `--test`, only that test has.
