@@ -304,6 +304,220 @@ test "a log that stops at any byte shows just what really ran" with scenarios {
   })
 }
 
+// Returns the report on a damaged log. Each pair is a number of builds, and the events that each of
+// them logs. "oops" is a stray line.
+fn report_on_damage(builds: [(Size, Str)], options: Str = "") -> Text {
+  var log = ""
+  for build, events in builds.flat_map(((copies, events)) => List.filled(copies, events)) {
+    for event in events.split_text(", ") {
+      log.add(
+        if event == "oops" { "@ranbefore oops\n" } else { "@ranbefore {build + 1} w 1 {event}\n" }
+      )
+    }
+  }
+
+  write_file("ci.log", log)
+  ran = run_command("suspects ci.log {options}")
+  expect ran.exit_code == 1 and ran.stderr.contains("ci.log")
+  ran.stdout
+}
+
+test "a stray line doesn't make a suspect of a test that ran before every run" with scenarios {
+  builds: List<(Size, Str)> = [
+    (20, "start p, pass p, start v, fail v, exit"),
+    (20, "start p, pass p, oops, start v, pass v, exit"),
+  ]
+
+  with_tool(() => {
+    expect report_on_damage(builds) == """
+      Read 40 builds, 60 worker processes and 80 test runs.
+
+      v: 20 failed, 20 passed
+        no suspect: no earlier test is linked to its failures
+
+      """
+  })
+}
+
+test "a failure after a suspect and a cut is in a row of its own" with scenarios {
+  builds: List<(Size, Str)> = [
+    (6, "start p, pass p, start v, fail v, exit"),
+    (6, "start v, pass v, start p, pass p, exit"),
+    (2, "start p, pass p, oops, start v, fail v, exit"),
+  ]
+
+  with_tool(() => {
+    expect report_on_damage(builds) == """
+      Read 14 builds, 16 worker processes and 28 test runs.
+
+      v: 8 failed, 6 passed
+        suspect 1: p
+          strong evidence: 12 for, 0 against
+          after it    6 failed  0 passed
+          without it  0 failed  6 passed
+          not known   2 failed  0 passed
+        orderings to try, each in a new process:
+          passes alone?  v
+          fails?         p v
+        shortest failure after suspect 1: run 2 of build 1, worker w, pid 1
+
+      """
+  })
+}
+
+test "a cut costs nothing before a restart, or for a test that's named after it" with scenarios {
+  builds: List<(Size, Str)> = [
+    (6, "start p, pass p, start v, fail v, exit"),
+    (3, "start v, pass v, start p, pass p, exit"),
+    (1, "start p, pass p, oops, boot, start v, pass v, exit"),
+    (1, "start p, pass p, sta, crash, start v, pass v, exit"),
+    (1, "boot, oops, start v, pass v, start p, pass p, exit"),
+    (1, "start p, pass p, oops, start p, pass p, start v, fail v, exit"),
+  ]
+
+  with_tool(() => {
+    expect report_on_damage(builds) == """
+      Read 13 builds, 17 worker processes and 27 test runs.
+
+      v: 7 failed, 6 passed
+        suspect 1: p
+          strong evidence: 13 for, 0 against
+          after it    7 failed  0 passed
+          without it  0 failed  6 passed
+        orderings to try, each in a new process:
+          passes alone?  v
+          fails?         p v
+        shortest failure after suspect 1: run 2 of build 1, worker w, pid 1
+
+      """
+  })
+}
+
+test "every kind of cut leaves a run not known, however it ended" with scenarios {
+  builds: List<(Size, Str)> = [
+    (6, "start p, pass p, start v, fail v, exit"),
+    (6, "start v, pass v, start p, pass p, exit"),
+    (1, "boot, sta, pass p, start v, fail v, exit"),
+    (1, "start p, pass p, oops, start a, pass a, oops, start v, pass v, exit"),
+    (1, "start p, start v, skip v, exit"),
+    (1, "start p, pass p, sta, start v, crash"),
+  ]
+
+  with_tool(() => {
+    expect report_on_damage(builds, "--test v") == """
+      Read 16 builds, 21 worker processes and 32 test runs.
+
+      v: 7 failed, 7 passed, 1 no ending, 1 skipped
+        suspect 1: p
+          strong evidence: 12 for, 0 against
+          after it    6 failed  0 passed  0 no ending  0 skipped
+          without it  0 failed  6 passed  0 no ending  0 skipped
+          not known   1 failed  1 passed  1 no ending  1 skipped
+        orderings to try, each in a new process:
+          passes alone?  v
+          fails?         p v
+        shortest failure after suspect 1: run 2 of build 1, worker w, pid 1
+
+      """
+  })
+}
+
+test "failures that a suspect may explain don't make a second suspect" with scenarios {
+  builds: List<(Size, Str)> = [
+    (12, "start p, pass p, start v, fail v, exit"),
+    (12, "start v, pass v, start p, pass p, start q, pass q, exit"),
+    (6, "start p, pass p, oops, start q, pass q, start v, fail v, exit"),
+  ]
+
+  with_tool(() => {
+    expect report_on_damage(builds) == """
+      Read 30 builds, 36 worker processes and 78 test runs.
+
+      v: 18 failed, 12 passed
+        suspect 1: p
+          strong evidence: 24 for, 0 against
+          after it    12 failed   0 passed
+          without it   0 failed  12 passed
+          not known    6 failed   0 passed
+        orderings to try, each in a new process:
+          passes alone?  v
+          fails?         p v
+        shortest failure after suspect 1: run 2 of build 1, worker w, pid 1
+
+      """
+  })
+}
+
+test "a run that's not known for one suspect can be without another" with scenarios {
+  builds: List<(Size, Str)> = [
+    (12, "start p, pass p, start v, fail v, exit"),
+    (6, "start q, pass q, start v, fail v, exit"),
+    (12, "start v, pass v, start p, pass p, start q, pass q, exit"),
+    (2, "start p, pass p, oops, start v, fail v, exit"),
+    (1, "start q, pass q, oops, start v, fail v, exit"),
+  ]
+
+  with_tool(() => {
+    expect report_on_damage(builds) == """
+      Read 33 builds, 36 worker processes and 78 test runs.
+
+      v: 21 failed, 12 passed
+        suspect 1: p
+          strong evidence: 24 for, 7 against
+          after it    12 failed   0 passed
+          without it   7 failed  12 passed
+          not known    2 failed   0 passed
+        suspect 2: q
+          strong evidence: 18 for, 14 against
+          after it     6 failed   0 passed
+          without it  14 failed  12 passed
+          not known    1 failed   0 passed
+        without any numbered suspect: 0 failed, 12 passed
+        orderings to try, each in a new process:
+          passes alone?  v
+          fails?         p v
+          fails?         q v
+        shortest failure after suspect 1: run 2 of build 1, worker w, pid 1
+        shortest failure after suspect 2: run 2 of build 13, worker w, pid 1
+
+      """
+  })
+}
+
+test "a cleaner's rows add up to the runs that are known to be after its suspect" with scenarios {
+  builds: List<(Size, Str)> = [
+    (10, "start p, pass p, start v, crash"),
+    (3, "start p, pass p, start c, pass c, start v, pass v, exit"),
+    (10, "start v, pass v, start p, pass p, exit"),
+    (1, "start p, pass p, oops, start c, pass c, start v, pass v, exit"),
+    (1, "start p, pass p, start c, pass c, oops, start v, pass v, exit"),
+    (1, "start p, pass p, oops, start v, crash"),
+  ]
+
+  with_tool(() => {
+    expect report_on_damage(builds, "--no-ending-fails") == """
+      Read 26 builds, 29 worker processes and 57 test runs.
+
+      v: 0 failed, 15 passed, 11 no ending
+        suspect 1: p
+          strong evidence: 20 for, 3 against
+          after it    0 failed   3 passed  10 no ending
+          without it  0 failed  10 passed   0 no ending
+          not known   0 failed   2 passed   1 no ending
+          cleaner 1.1: c
+            strong evidence: 13 for, 0 against
+            with it between     0 failed  3 passed   0 no ending
+            without it between  0 failed  0 passed  10 no ending
+        orderings to try, each in a new process:
+          passes alone?  v
+          fails?         p v
+          passes again?  p c v
+        shortest failure after suspect 1: run 2 of build 1, worker w, pid 1
+
+      """
+  })
+}
+
 fn expect_model_agrees(steps: [(Source, Step)], no_ending_fails: Bool) {
   for at, log in model.logs_of(steps) { write_file("model/{at}.log", log) }
   ran = run_command(
