@@ -1,6 +1,6 @@
 // Writes logs and histories for tests in a short form. Each text is the life of one process, in
 // a build of its own, and each word is a test: "a" passes, "a!" fails, "a~" is skipped and "a?" has
-// no ending. A "|" restarts the process.
+// no ending. A "|" restarts the process, and a "#" is a damaged line, which cuts its life.
 import ./history { History }
 import ./lives { TestId }
 
@@ -9,6 +9,11 @@ pub fn log_of(builds: [Str]) -> Text {
   for build, words in builds {
     prefix = "@ranbefore {build + 1} gw0 41"
     for word in words.words() {
+      if word == "#" {
+        log.add("{prefix} garbled\n")
+        continue
+      }
+
       name = word.trim_suffix("!").trim_suffix("~").trim_suffix("?")
       log.add(if word == "|" { "{prefix} boot\n" } else { "{prefix} start {name}\n" })
       match word[name.size..] {

@@ -163,33 +163,39 @@ table Word | text: Str {
   c        | "c"
   v_passes | "v"
   v_fails  | "v!"
+  cut      | "#"
 }
 
 type Copies = Int where 1 <= it <= 12
 
-// A run of v. `earlier` has a letter for each test before it, and a hit is a run that's to be
-// explained.
-data Seen { earlier: Text, is_hit: Bool }
+// A run of v. `earlier` has a letter for each test before it in its life, and `named` for each in
+// its process. A hit is a run that's to be explained.
+data Seen { earlier: Text, named: Text, is_hit: Bool }
 
 fn runs_of_v(build: Str) -> List<Seen> {
-  var seen = List<Seen>(), earlier = ""
+  var seen = List<Seen>(), named = ""
   for word in build.words() {
-    if word.starts_with("v") { seen.push(Seen { earlier, is_hit: word == "v!" }) }
-    earlier.add(word.first_bytes(1))
+    if word.starts_with("v") {
+      seen.push(Seen { earlier: named.cut_last('#').1 else named, named, is_hit: word == "v!" })
+    }
+
+    named.add(word.first_bytes(1))
   }
 
   seen
 }
 
-// Each ranking has to be borne out by the runs that the ones above it didn't come before.
+// Each ranking has to be borne out by the runs that are known for it, and without those above it.
 fn expect_borne_out(history: History, rankings: [Ranking], runs: [Seen]) {
   var rest = copy runs
   for ranking in rankings {
     for accusation in ranking.listed {
-      after = rest.filter(run => run.earlier.contains(history.name(accusation.test)))
+      name = history.name(accusation.test)
+      after = rest.filter(run => run.earlier.contains(name))
+      known = after + rest.filter(run => not run.named.contains(name))
       counts = Table {
-        hits: rest.count(run => run.is_hit),
-        misses: rest.count(run => not run.is_hit),
+        hits: known.count(run => run.is_hit),
+        misses: known.count(run => not run.is_hit),
         hits_with: after.count(run => run.is_hit),
         misses_with: after.count(run => not run.is_hit),
       }
@@ -198,11 +204,11 @@ fn expect_borne_out(history: History, rankings: [Ranking], runs: [Seen]) {
       if accusation.is_strong { expect Chance(counts).is_below_one_in(100) }
     }
 
-    rest.retain(run => not run.earlier.contains(history.name(ranking.best().test)))
+    rest.retain(run => not run.named.contains(history.name(ranking.best().test)))
   }
 }
 
-test "the runs bear out every accusation, however tests are repeated" (
+test "the runs bear out every accusation, however tests repeat and lives are cut" (
   lives: List<(List<Word>, Copies)>,
 ) {
   builds = lives.flat_map(((words, copies)) => {
@@ -216,7 +222,8 @@ test "the runs bear out every accusation, however tests are repeated" (
   for cause in causes {
     suspect = history.name(cause.suspect())[0]
     since = runs.filter_map(run => {
-      Seen { earlier: try run.earlier.cut_last(suspect).1, is_hit: not run.is_hit }
+      between = try run.earlier.cut_last(suspect).1
+      Seen { earlier: between, named: between, is_hit: not run.is_hit }
     })
 
     expect_borne_out(history, cause.cleaners, since)

@@ -550,11 +550,14 @@ test "a report with every kind of line agrees with the model" with scenarios {
     (:other_build, :pollutes(:b)),
     (:copy_of_first, :fail_after(:c)),
     (:other_build, :fails_once(:v)),
+    (:other_build, :pass_after_cut(:a)),
   ]
 
   with_tool(() => {
     expect_model_agrees(steps, no_ending_fails: each(false, true))
     report = run_command("suspects model").stdout
-    expect report.contains("suspect 2") and report.contains("cleaner")
+    expect report.contains("suspect 2")
+      and report.contains("cleaner")
+      and report.contains("not known")
   })
 }

@@ -18,11 +18,14 @@ pub type Step =
   | pass_after(Name, Name)
   | fail_after(Name)
   | die_after(Name)
+  | pass_after_cut(Name)
+  | fail_after_cut(Name, Name)
   | skips(Name)
   | lone_start(Name)
   | lone_pass(Name)
   | pollutes(Name)
   | boot
+  | exit
   | crash
   | garbled
   | stray
@@ -36,12 +39,15 @@ fn lines_of(source: Source, step: Step) -> List<Line> {
     :pass_after(one, two) => "start {one},pass {one},start {two},pass {two},start v,pass v,boot -"
     :fail_after(name) => "start {name},pass {name},start v,fail v,boot -"
     :die_after(name) => "start {name},pass {name},start v,crash -"
+    :pass_after_cut(name) => "start {name},pass {name},stray -,start v,pass v"
+    :fail_after_cut(one, two) => "pass {one},start {two},pass {two},start v,fail v"
     :skips(name) => "start {name},skip {name}"
     :lone_start(name) => "start {name}"
     :lone_pass(name) => "pass {name}"
     :pollutes(name) =>
       "start {name},pass {name},start v,fail v,boot -,start v,pass v,boot -,".repeat(8) + "boot -"
     :boot => "boot -"
+    :exit => "exit -"
     :crash => "crash -"
     :garbled => "garbled -"
     :stray => "stray -"
@@ -100,8 +106,24 @@ fn ends_test(own: [OwnLine], at: Int) -> Bool {
     and end.strays < 2
 }
 
-// One run of v. `earlier` has a letter for each test before it, and `ending` is "" if it has none.
-data ModelRun { source: Source, earlier: Text, ending: Text }
+// Returns a letter for each start and ending since the last of these lines that's a restart.
+fn named_since_restart(own: [OwnLine]) -> Text {
+  var named = ""
+  for each in own {
+    if each.line.word is "boot" | "exit" | "crash" { named = "" }
+    if each.line.word == "start" or each.line.is_ending() { named += each.line.name }
+  }
+
+  named
+}
+
+// One run of v. `earlier` has a letter for each test before it in its life, and `named` for each
+// that the log shows may have run before it. `ending` is "" if it has none.
+data ModelRun { source: Source, earlier: Text, named: Text, ending: Text }
+
+fn ModelRun.is_after(self, name: Str) -> Bool { @earlier.contains(name) }
+fn ModelRun.is_without(self, name: Str) -> Bool { not @named.contains(name) }
+fn ModelRun.is_known(self, name: Str) -> Bool { @is_after(name) or @is_without(name) }
 
 fn model_runs(lines: [Line]) -> List<ModelRun> {
   var runs = List<ModelRun>()
@@ -116,7 +138,7 @@ fn model_runs(lines: [Line]) -> List<ModelRun> {
       }
 
       ending = if ends_test(own, at + 1) { own[at + 1].line.word } else { "" }
-      runs.push(ModelRun { source, earlier, ending })
+      runs.push(ModelRun { source, earlier, named: named_since_restart(own[..at]), ending })
     }
   }
 
@@ -160,25 +182,33 @@ fn expect_row(row: Str, runs: [ModelRun]) {
   }
 }
 
-// `rows` are the three lines under an accusation of `name`, which is said to lead to `effect`.
+// `rows` begin with the lines under an accusation of `name`, which is said to lead to `effect`.
 fn expect_counts(rows: [Str], runs: [ModelRun], name: Str, effect: [Str], opposite: [Str]) {
-  after = runs.filter(run => run.earlier.contains(name))
-  without = runs.filter(run => not run.earlier.contains(name))
+  after = runs.filter(run => run.is_after(name))
+  without = runs.filter(run => run.is_without(name))
+  not_known = runs.filter(run => not run.is_known(name))
   runs_for = ended_in(after, effect) + ended_in(without, opposite)
   runs_against = ended_in(after, opposite) + ended_in(without, effect)
   expect ended_in(after, effect) > 0
   expect rows[0].ends_with(": {runs_for} for, {runs_against} against")
   expect_row(rows[1], after)
   expect_row(rows[2], without)
+  expect rows[3].trim().starts_with("not known") == (not_known.size > 0)
+  if not_known.size > 0 { expect_row(rows[3], not_known) }
 }
 
 fn since(runs: [ModelRun], suspect: u8) -> List<ModelRun> {
-  runs.filter_map(run => ModelRun { ..run, earlier: try run.earlier.cut_last(suspect).1 })
+  runs.filter_map(run => {
+    between = try run.earlier.cut_last(suspect).1
+    ModelRun { ..run, earlier: between, named: between }
+  })
 }
 
 fn is_linked(runs: [ModelRun], name: Str, failures: [Str]) -> Bool {
-  after = runs.filter(run => run.earlier.contains(name))
-  ended_in(after, failures) * ended(runs, "pass") > ended(after, "pass") * ended_in(runs, failures)
+  after = runs.filter(run => run.is_after(name))
+  without = runs.filter(run => run.is_without(name))
+  ended_in(after, failures) * ended(without, "pass")
+    > ended(after, "pass") * ended_in(without, failures)
 }
 
 // Some run of v had the ordering's other tests before it, in that order, and ended as it expects.
@@ -220,11 +250,17 @@ pub fn expect_report(report: Str, steps: [(Source, Step)], no_ending_fails: Bool
   }
 
   expect_row(rows[2], runs)
-  var suspects = ""
+  var suspects = "", chosen_on = copy runs, without_any = copy runs
   for at, row in rows {
     name = row.last_bytes(1)
-    if row.starts_with("  suspect") { suspects += name }
+    if row.starts_with("  suspect") {
+      suspects += name
+      chosen_on = without_any
+      without_any.retain(run => run.is_without(name))
+    }
+
     if row.starts_with("  suspect") or row.starts_with("  or else:") {
+      expect is_linked(chosen_on, name, failures)
       expect_counts(rows[at + 1..], runs, name, failures, ["pass"])
     } else if row.starts_with("    cleaner") or row.starts_with("    or else:") {
       expect_counts(
@@ -241,9 +277,7 @@ pub fn expect_report(report: Str, steps: [(Source, Step)], no_ending_fails: Bool
 
   unexplained = rows.filter(row => row.starts_with("  without any numbered suspect:"))
   expect unexplained.size == Int(suspects.size > 1)
-  for row in unexplained {
-    expect_row(row, runs.filter(run => not suspects.bytes.any(name => run.earlier.has(name))))
-  }
+  for row in unexplained { expect_row(row, without_any) }
 
   for at, name in suspects.bytes {
     row = rows[rows.size - suspects.size + at]
