@@ -1,5 +1,6 @@
 // Rebuilds the lives of a worker process from its events. A process ID can be used again, so one
 // list of events can hold several lives.
+import ./cuts { Cut }
 import ./events { Event }
 
 // A test's position in the list of all tests' names.
@@ -24,8 +25,9 @@ pub table End | label: Str {
 }
 
 // The tests that one process ran, in order. Each run is two events, its start and its ending, so
-// run k starts at event `first_event + 2 * k`.
-pub data Life { first_event: Size, runs: List<Run>, end: End }
+// run k starts at event `first_event + 2 * k`. `cut` is none if the log shows where the process
+// began.
+pub data Life { first_event: Size, cut: Cut?, runs: List<Run>, end: End }
 
 // Returns the position of the first event after the life's runs.
 fn Life.next_event(self) -> Int {
@@ -71,7 +73,7 @@ spec fn has_start_at(life: Life, at: Int) -> Bool {
   (at - life.first_event) % 2 == 0 and 0 <= at - life.first_event < 2 * life.runs.size
 }
 
-fn read_life(events: [Event<TestId>], first_event: Size) -> Life {
+fn read_life(events: [Event<TestId>], first_event: Size, take cut: Cut?) -> Life {
   require first_event <= events.size
   claim result.first_event == first_event and result.next_event() <= events.size
   claim matches(events, result)
@@ -84,13 +86,13 @@ fn read_life(events: [Event<TestId>], first_event: Size) -> Life {
 
     // Nothing shows that the process outlived this test, so what follows is another life.
     if outcome == :no_ending {
-      return Life { first_event, runs, end: end_of(events.get(at + 1)) }
+      return Life { first_event, cut, runs, end: end_of(events.get(at + 1)) }
     }
 
     at += 2
   }
 
-  Life { first_event, runs, end: end_of(events.get(at)) }
+  Life { first_event, cut, runs, end: end_of(events.get(at)) }
 }
 
 // Each life matches the events. They're in order and don't overlap, and no start is left out of
@@ -154,7 +156,7 @@ pub fn rebuild(events: [Event<TestId>]) -> List<Life> {
 
   // A process that logs no boot can end before its first test.
   var lives = List<Life>(), at = 0
-  if events.first() is some(:exit | :crash) { lives.push(read_life(events, 0)) }
+  if events.first() is some(:exit | :crash) { lives.push(read_life(events, 0, none)) }
   while at < events.size {
     invariant every done in 0..=at {
       if events.get(done) is some(:exit | :crash) { is_between_lives(events, lives, done) }
@@ -165,7 +167,8 @@ pub fn rebuild(events: [Event<TestId>]) -> List<Life> {
     }
 
     if events[at] is :boot | :start(_) {
-      life = read_life(events, if events[at] is :boot { at + 1 } else { at })
+      first_event = if events[at] is :boot { at + 1 } else { at }
+      life = read_life(events, first_event, cuts.cut_before(events, first_event, lives.last()))
       at = life.next_event()
       lives.push(life)
     } else {
