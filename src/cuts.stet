@@ -39,8 +39,15 @@ fn read_stretch(events: [Event<TestId>], start: Size) -> Stretch {
 // the cuts in a stretch share it, and are numbered from 1.
 pub data Cut { stretch: Frozen<Stretch>, at: Size, number: Int }
 
-// Whether the test was named before the cut.
+// There's a cut, and the test was named before it.
+pub spec fn is_hidden(cut: read Cut?, test: TestId) -> Bool {
+  cut is some(each)
+    and any (named, at) in each.stretch.first_named { named == test and at < each.at }
+}
+
 pub fn Cut.hides(self, test: TestId) -> Bool {
+  claim result == is_hidden(self, test)
+
   named = @stretch.first_named[..]
   named.get(named.partition_point(each => each.0 < test)) is some((found, at))
     and found == test

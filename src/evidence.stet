@@ -1,5 +1,6 @@
 // Counts how a test's runs ended with and without another test before them. Every count in a
 // report comes from here.
+import ./cuts { Cut }
 import ./history { History }
 import ./lives { Outcome, Run, TestId }
 
@@ -53,8 +54,9 @@ pub fn index(history: History) -> List<List<Place>> {
   by_test
 }
 
-// One run of the test under study, with runs that came just before it in its process.
-pub data Trial { life: Size, at: Size, outcome: Outcome, earlier: [Run] }
+// One run of the test under study, with runs that came just before it in its process. Behind `cut`
+// are other tests that may have.
+pub data Trial { life: Size, at: Size, outcome: Outcome, earlier: [Run], cut: read Cut? = none }
 
 // Returns the position in the life of the first of the earlier runs.
 fn Trial.start(self) -> Int { @at - @earlier.size }
@@ -87,6 +89,7 @@ spec fn trial_at(history: History, place: Place) -> Trial {
     at: place.at,
     outcome: runs.get(place.at)?.outcome else :no_ending,
     earlier: runs.first_items(place.at),
+    cut: history.lives.get(place.life)?.life.cut,
   }
 }
 
@@ -110,6 +113,7 @@ pub fn trials_at(history: History, places: [Place]) -> List<Trial> {
       at: place.at,
       outcome: runs[place.at].outcome,
       earlier: runs[..place.at],
+      cut: history.lives[place.life].life.cut,
     }
   })
 }
@@ -117,6 +121,18 @@ pub fn trials_at(history: History, places: [Place]) -> List<Trial> {
 pub spec fn includes(runs: [Run], test: TestId) -> Bool {
   any run in runs { run.test == test }
 }
+
+// The log shows that the test didn't run before the trial.
+pub spec fn is_without(trial: Trial, test: TestId) -> Bool {
+  not includes(trial.earlier, test) and not cuts.is_hidden(trial.cut, test)
+}
+
+// The test ran before the trial only if a cut wasn't a restart.
+pub spec fn is_not_known(trial: Trial, test: TestId) -> Bool {
+  not includes(trial.earlier, test) and cuts.is_hidden(trial.cut, test)
+}
+
+fn Trial.is_cut_off_from(self, test: TestId) -> Bool { @cut is some(cut) and cut.hides(test) }
 
 // Returns the position of the test's last run among each trial's earlier runs.
 fn last_runs(trials: [Trial], test: TestId) -> List<Int?> {
@@ -141,16 +157,20 @@ fn last_runs(trials: [Trial], test: TestId) -> List<Int?> {
   positions
 }
 
-// Returns the trials that came after the test, and those that didn't.
+// Returns the trials that came after the test, and those that are known not to have.
 pub fn split(take trials: List<Trial>, test: TestId) -> (List<Trial>, List<Trial>) {
   proved require are_consistent(trials)
   claim result.0 == (old trials).filter(trial => includes(trial.earlier, test))
-  claim result.1 == (old trials).filter(trial => not includes(trial.earlier, test))
+  claim result.1 == (old trials).filter(trial => is_without(trial, test))
 
   var after = List<Trial>(), without = List<Trial>()
   positions = last_runs(trials, test)
   for i, trial in trials {
-    if positions[i] is none { without.push(trial) } else { after.push(trial) }
+    if positions[i] is not none {
+      after.push(trial)
+    } else if not trial.is_cut_off_from(test) {
+      without.push(trial)
+    }
   }
 
   (after, without)
@@ -167,12 +187,12 @@ pub spec fn follows_last(between: [Run], runs: [Run], test: TestId) -> Bool {
 pub spec fn since(trials: [Trial], suspect: TestId) -> [Trial] {
   trials.filter(trial => includes(trial.earlier, suspect)).map(trial => {
     last = trial.earlier.find_last_where(run => run.test == suspect) else -1
-    Trial { ..trial, earlier: trial.earlier[last + 1..] }
+    Trial { ..trial, earlier: trial.earlier[last + 1..], cut: none }
   })
 }
 
 // Keeps the trials that came after the suspect, each with only what ran since. A cleaner is no use
-// before the suspect, or if the suspect ran again after it.
+// before the suspect, or if the suspect ran again after it, so no cut can hide one.
 pub fn trials_since(trials: [Trial], suspect: TestId) -> List<Trial> {
   proved require are_consistent(trials)
   spec after = trials.filter(trial => includes(trial.earlier, suspect))
@@ -185,7 +205,7 @@ pub fn trials_since(trials: [Trial], suspect: TestId) -> List<Trial> {
   positions = last_runs(trials, suspect)
   for i, trial in trials {
     if positions[i] is some(last) {
-      kept.push(Trial { ..trial, earlier: trial.earlier[last + 1..] })
+      kept.push(Trial { ..trial, earlier: trial.earlier[last + 1..], cut: none })
     }
   }
 
@@ -218,23 +238,31 @@ pub fn tally(trials: [Trial]) -> Tally {
   total
 }
 
-// How the trials ended when some test was among their earlier runs, and when it wasn't.
-pub data Evidence { after: Tally, without: Tally }
+// How the trials ended when some test was among their earlier runs, when it's known not to have
+// run before them, and when a cut leaves that open.
+pub data Evidence { after: Tally, without: Tally, not_known: Tally = Tally {} }
 
 pub spec fn is_exact(evidence: Evidence, trials: [Trial], test: TestId) -> Bool {
   is_tally_of(evidence.after, trials, trial => includes(trial.earlier, test))
-    and is_tally_of(evidence.without, trials, trial => not includes(trial.earlier, test))
+    and is_tally_of(evidence.without, trials, trial => is_without(trial, test))
+    and is_tally_of(evidence.not_known, trials, trial => is_not_known(trial, test))
 }
 
 pub fn weigh(trials: [Trial], test: TestId) -> Evidence {
   proved require are_consistent(trials)
   claim is_exact(result, trials, test)
 
-  var after = Tally {}, without = Tally {}
+  var after = Tally {}, without = Tally {}, not_known = Tally {}
   positions = last_runs(trials, test)
   for i, trial in trials {
-    if positions[i] is none { without.add(trial.outcome) } else { after.add(trial.outcome) }
+    if positions[i] is not none {
+      after.add(trial.outcome)
+    } else if trial.is_cut_off_from(test) {
+      not_known.add(trial.outcome)
+    } else {
+      without.add(trial.outcome)
+    }
   }
 
-  Evidence { after, without }
+  Evidence { after, without, not_known }
 }

@@ -15,8 +15,16 @@ test "each run is counted on one side, by its outcome" {
 }
 
 test "a test that ran later, or before a restart, didn't come before" {
-  expect evidence_in(["v! p", "p | v!", "p? v!", "p x? v!", "p", "v!"])
+  expect evidence_in(["v! p", "p | v!", "p? | v!", "p x? | v!", "p", "v!"])
     == Evidence { after: Tally {}, without: Tally { failed: 5 } }
+}
+
+test "whether a test came before isn't known across a cut" {
+  expect evidence_in(["p? v!", "p x? v!", "p # x # v", "p # v~ p v!", "x # v p"]) == Evidence {
+    after: Tally { failed: 1 },
+    without: Tally { passed: 1 },
+    not_known: Tally { failed: 2, passed: 1, skipped: 1 },
+  }
 }
 
 test "a test came before whatever its own outcome, and however often it ran" {

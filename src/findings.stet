@@ -1,6 +1,8 @@
 // Works out, for each test that went wrong, which earlier tests to suspect.
 import parallel
-import ./evidence { Evidence, Place, Tally, Trial, are_consistent, includes }
+import ./evidence {
+  Evidence, Place, Tally, Trial, are_consistent, includes, is_not_known, is_without,
+}
 import ./history { History }
 import ./leads
 import ./lives { Outcome, Run, TestId }
@@ -54,7 +56,7 @@ pub data Cause {
 
 pub fn Cause.suspect(self) -> TestId { @suspects.best().test }
 
-// `unexplained` counts the runs that came after no cause's first suspect.
+// `unexplained` counts the runs that are without each cause's first suspect.
 pub data Finding { test: TestId, total: Tally, causes: List<Cause>, unexplained: Tally }
 
 // Returns all that's worth trying. A test that fails alone has no polluter, so that comes first.
@@ -70,9 +72,13 @@ pub fn Finding.orderings(self) -> List<Ordering> {
   all
 }
 
+spec fn is_weighed(trial: Trial, test: TestId, settings: Settings) -> Bool {
+  settings.verdict(trial.outcome) != :neither and not is_not_known(trial, test)
+}
+
 // A run speaks for an accusation if it had the `effect` after the test, or the opposite without it.
 spec fn is_for(trial: Trial, test: TestId, effect: Verdict, settings: Settings) -> Bool {
-  settings.verdict(trial.outcome) != :neither
+  is_weighed(trial, test, settings)
     and (settings.verdict(trial.outcome) == effect) == includes(trial.earlier, test)
 }
 
@@ -86,7 +92,7 @@ spec fn has_exact_counts(
     and accusation.runs_for
       == trials.count(trial => is_for(trial, accusation.test, effect, settings))
     and accusation.runs_against == trials.count(trial => {
-      settings.verdict(trial.outcome) != :neither
+      is_weighed(trial, accusation.test, settings)
         and not is_for(trial, accusation.test, effect, settings)
     })
 }
@@ -386,7 +392,7 @@ spec fn is_sound(finding: Finding, history: History, places: [Place], settings: 
   trials = evidence.trials_of(history, places)
   evidence.is_tally_of(finding.total, trials, _ => true)
     and evidence.is_tally_of(finding.unexplained, trials, trial => {
-      every cause in finding.causes { not includes(trial.earlier, cause.suspect()) }
+      every cause in finding.causes { is_without(trial, cause.suspect()) }
     })
     and every cause in finding.causes {
       is_fair(cause, history, finding.test, trials, settings)
@@ -397,13 +403,13 @@ spec fn is_sound(finding: Finding, history: History, places: [Place], settings: 
     }
 }
 
-spec fn after_none(trials: [Trial], causes: [Cause]) -> [Trial] {
-  trials.filter(trial => every cause in causes { not includes(trial.earlier, cause.suspect()) })
+spec fn without_any(trials: [Trial], causes: [Cause]) -> [Trial] {
+  trials.filter(trial => every cause in causes { is_without(trial, cause.suspect()) })
 }
 
 proof fn one_more_cause(trials: [Trial], causes: [Cause], next: Cause) {
-  claim after_none(trials, causes + [next])
-    == after_none(trials, causes).filter(trial => not includes(trial.earlier, next.suspect()))
+  claim without_any(trials, causes + [next])
+    == without_any(trials, causes).filter(trial => is_without(trial, next.suspect()))
 
   if trials.size > 0 { one_more_cause(trials[..trials.size - 1], causes, next) }
 }
@@ -411,11 +417,11 @@ proof fn one_more_cause(trials: [Trial], causes: [Cause], next: Cause) {
 fn unexplained_by(causes: [Cause], trials: [Trial]) -> List<Trial> {
   from trials
   proved require are_consistent(trials)
-  claim result == after_none(trials, causes)
+  claim result == without_any(trials, causes)
 
   var rest = copy trials
   for done, cause in causes {
-    invariant rest == after_none(trials, causes[..done]) and are_consistent(rest)
+    invariant rest == without_any(trials, causes[..done]) and are_consistent(rest)
 
     proof one_more_cause(trials, causes[..done], cause)
     rest = evidence.split(rest, cause.suspect()).1

@@ -39,10 +39,13 @@ table Role | after: Str        | without: Str {
 
 fn evidence_text(accusation: Accusation, role: Role, total: Tally) -> Text {
   strength = if accusation.is_strong { "strong evidence" } else { "weak evidence, may be chance" }
-  rows: List<List<Text>> = [
+  var rows: List<List<Text>> = [
     ["{role.after}"] + cells(accusation.evidence.after, total),
     ["{role.without}"] + cells(accusation.evidence.without, total),
   ]
+
+  not_known = accusation.evidence.not_known
+  if not_known != Tally {} { rows.push(["not known"] + cells(not_known, total)) }
 
   "{strength}: {accusation.runs_for} for, {accusation.runs_against} against\n"
     + unicode.format_table(rows, [:left, :right, :right, :right, :right])
