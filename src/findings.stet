@@ -129,7 +129,10 @@ spec fn has_witness(test: TestId, trials: [Trial], effect: Verdict, settings: Se
 fn samples_of(trials: [Trial], effect: Verdict, settings: Settings) -> leads.Samples {
   claim every hit in result.hits { trials.has(hit) and settings.verdict(hit.outcome) == effect }
   claim every trial in result.misses { trials.has(trial) }
-  claim every trial in result.repeated_hits { trials.has(trial) }
+  claim every hit in result.repeated_hits {
+    trials.has(hit) and settings.verdict(hit.outcome) == effect
+  }
+
   claim every trial in result.repeated_misses { trials.has(trial) }
 
   var samples = leads.Samples { hits: [], misses: [] }, previous: (Size, Verdict)? = none

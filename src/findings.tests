@@ -52,6 +52,18 @@ test "running a suite twice in each process doesn't make a suspect" {
   expect suspects(builds).is_empty()
 }
 
+test "a test isn't compared if every run that's known for it is on one side" {
+  // The chance is 1 in 126, which is only strong if no other test was compared.
+  (last, is_strong) = each(("q # v", true), ("v", false))
+  builds = List.filled(4, "q # p v!"[..]) + List.filled(3, "q # v"[..]) + ["q v", last]
+  expect finding_for_v(history_of(builds)).causes[0].suspects.best().is_strong == is_strong
+}
+
+test "a streak that begins as not known counts from its first run after the suspect" {
+  expect suspects(["p # v! p v!", "v"]) == ["p 2-0"]
+  expect suspects(["p v!", "p # v p v", "v!", "v"]).is_empty()
+}
+
 test "alternatives past the limit are counted" {
   history = history_of(["a b c d v!", "v"])
   ranking = finding_for_v(history, Settings { max_alternatives: 1 }).causes[0].suspects

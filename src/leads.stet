@@ -3,7 +3,7 @@
 //
 // The later a test runs, the more of the suite has run before it, so every innocent test is
 // somewhat linked to its failures. The search therefore works in rounds. Each one takes the best
-// lead and sets aside the samples that it was present in, and the next has to explain the rest.
+// lead and sets aside the samples that it may have been in, and the next has to explain the rest.
 import ./chance { Chance, Table }
 import ./evidence { Trial, are_consistent, includes }
 import ./lives { TestId }
@@ -31,9 +31,15 @@ pub spec fn Samples.are_consistent(self) -> Bool {
     and are_consistent(@repeated_misses)
 }
 
+pub spec fn Samples.has_hit(self, trial: Trial) -> Bool {
+  @hits.has(trial) or @repeated_hits.has(trial)
+}
+
 fn Samples.without(take self, test: TestId) -> Samples {
   proved require @are_consistent()
-  claim result.are_consistent() and every hit in result.hits { (old @hits).has(hit) }
+  claim result.are_consistent() and every hit: Trial {
+    if result.has_hit(hit) { (old self).has_hit(hit) }
+  }
 
   Samples {
     hits: evidence.split(@hits, test).1,
@@ -50,13 +56,13 @@ pub data Group { best: Lead, alternatives: List<Lead> }
 
 // Whether a test may be a lead at all. The test under study may not, since retries would make its
 // failures look like its own doing.
-pub spec fn is_eligible(test: TestId, hits: [Trial], studied: TestId) -> Bool {
-  test != studied and any hit in hits { includes(hit.earlier, test) }
+pub spec fn is_eligible(test: TestId, samples: Samples, studied: TestId) -> Bool {
+  test != studied and any hit: Trial { samples.has_hit(hit) and includes(hit.earlier, test) }
 }
 
-pub spec fn all_eligible(group: Group, hits: [Trial], studied: TestId) -> Bool {
-  is_eligible(group.best.test, hits, studied)
-    and every lead in group.alternatives { is_eligible(lead.test, hits, studied) }
+pub spec fn all_eligible(group: Group, samples: Samples, studied: TestId) -> Bool {
+  is_eligible(group.best.test, samples, studied)
+    and every lead in group.alternatives { is_eligible(lead.test, samples, studied) }
 }
 
 // Returns how many of the samples each test is in, indexed by TestId.
@@ -92,35 +98,122 @@ fn presence(samples: [Trial], test_count: Size) -> List<Int> {
   counts
 }
 
+// Returns how many of the samples are "not known" for each test, indexed by TestId.
+fn doubts(samples: [Trial], test_count: Size) -> List<Int> {
+  var counts = List.filled(test_count, 0)
+  var named_at = List.filled(test_count, 0), ran_in = List.filled(test_count, -1)
+  after_cuts = samples.filter_map(sample => (sample, try sample.cut))
+
+  // A stretch's lives are neighbors in the history, so their numbers and their cuts' rise together.
+  for stretch in after_cuts.chunks_by(((sample, cut)) => sample.life - cut.number) {
+    for (test, at) in stretch[0].1.stretch.first_named {
+      counts[test] += stretch.size - stretch.partition_point(((_, cut)) => cut.at <= at)
+      named_at[test] = at
+    }
+
+    // A hidden test is known again once it has run in the sample's own life.
+    for life in stretch.chunks_by(((sample, _)) => sample.life) {
+      var searched = 0
+      for at, (sample, cut) in life {
+        for run in sample.earlier[searched..] {
+          if named_at[run.test] < cut.at and ran_in[run.test] != sample.life {
+            counts[run.test] -= life.size - at
+            ran_in[run.test] = sample.life
+          }
+        }
+
+        searched = sample.earlier.size
+      }
+    }
+  }
+
+  counts
+}
+
+// A streak is a sample and its repeats. Returns the last run of each.
+fn last_of_streaks(firsts: [Trial], repeats: [Trial]) -> List<Trial> {
+  var lasts = copy firsts
+  for repeat in repeats {
+    streak = firsts.partition_point(first => (first.life, first.at) < (repeat.life, repeat.at)) - 1
+    lasts[streak] = repeat
+  }
+
+  lasts
+}
+
+// The hits or the misses, with how many of them each test is in.
+data Side {
+  firsts: Size,
+  repeats: Size,
+  in_firsts: List<Int>,
+  in_repeats: List<Int>,
+  doubts: Doubts?,  // none if no sample follows a cut
+}
+
+data Doubts { firsts: List<Int>, repeats: List<Int>, lasts: List<Int> }
+
+fn Side.new(firsts: [Trial], repeats: [Trial], test_count: Size) -> Side {
+  Side {
+    firsts: firsts.size,
+    repeats: repeats.size,
+    in_firsts: presence(firsts, test_count),
+    in_repeats: presence(repeats, test_count),
+    doubts: if firsts.all(first => first.cut is none) {
+      none
+    } else {
+      Doubts {
+        firsts: doubts(firsts, test_count),
+        repeats: doubts(repeats, test_count),
+        lasts: doubts(last_of_streaks(firsts, repeats), test_count),
+      }
+    },
+  }
+}
+
+// How many of a side's samples are known for a test, and how many of those it's in.
+data Share { known: Int, present: Int }
+
+fn Side.runs(self, test: Size) -> Share {
+  not_known = @doubts.map(each => each.firsts[test] + each.repeats[test]) else 0
+  Share { known: @firsts + @repeats - not_known, present: @in_firsts[test] + @in_repeats[test] }
+}
+
+// A streak stands as the first of its runs that's known for the test. If that isn't its very first,
+// the test ran again in the middle of the streak, which is therefore after it.
+fn Side.streaks(self, test: Size) -> Share {
+  (firsts, lasts) = @doubts.map(each => (each.firsts[test], each.lasts[test])) else (0, 0)
+  Share { known: @firsts - lasts, present: @in_firsts[test] + firsts - lasts }
+}
+
+fn table_of(hits: Share, misses: Share) -> Table {
+  Table {
+    hits: hits.known,
+    misses: misses.known,
+    hits_with: hits.present,
+    misses_with: misses.present,
+  }
+}
+
 data Candidate { test: TestId, counts: Table }
 
-// Returns the tests that are in some of the samples and not in others.
+// Returns the tests that are in some of the samples and not in others. A sample that's "not known"
+// for a test is left out of its counts.
 //
 // Each is judged with the repeats and without them, by whichever says less for it. With them, one
 // failure that was retried would look like many. Without them, a suite that runs twice would seem
 // to fail more in its second round, as a run there would only count if it differed from the first.
 fn candidates(samples: Samples, test_count: Size, studied: TestId) -> List<Candidate> {
   claim every each in result {
-    if each.counts.leans_to_hits() { is_eligible(each.test, samples.hits, studied) }
+    if each.counts.leans_to_hits() { is_eligible(each.test, samples, studied) }
   }
 
-  hits = samples.hits.size
-  misses = samples.misses.size
-  in_hits = presence(samples.hits, test_count)
-  in_misses = presence(samples.misses, test_count)
-  in_repeated_hits = presence(samples.repeated_hits, test_count)
-  in_repeated_misses = presence(samples.repeated_misses, test_count)
+  hits = Side(samples.hits, samples.repeated_hits, test_count)
+  misses = Side(samples.misses, samples.repeated_misses, test_count)
   var found = List<Candidate>(), judged = Map<(Table, Table), Table>()
   for id in 0..test_count {
-    if id != studied and 0 < in_hits[id] + in_misses[id] < hits + misses {
-      counts = Table { hits, misses, hits_with: in_hits[id], misses_with: in_misses[id] }
-      with_repeats = Table {
-        hits: hits + samples.repeated_hits.size,
-        misses: misses + samples.repeated_misses.size,
-        hits_with: in_hits[id] + in_repeated_hits[id],
-        misses_with: in_misses[id] + in_repeated_misses[id],
-      }
-
+    counts = table_of(hits.streaks(id), misses.streaks(id))
+    if id != studied and 0 < counts.hits_with + counts.misses_with < counts.hits + counts.misses {
+      with_repeats = table_of(hits.runs(id), misses.runs(id))
       weaker = if counts.leans_to_hits() and counts != with_repeats {
         judged.get_or_insert_by((counts, with_repeats), () => chance.weaker(counts, with_repeats))
       } else {
@@ -169,7 +262,7 @@ fn score(tried: [Candidate]) -> Map<Table, Score> {
 
 // Ties go by name, so that the order of the logs doesn't matter.
 fn search_round(samples: Samples, names: [Text], studied: TestId) -> Group? {
-  claim if result is some(group) { all_eligible(group, samples.hits, studied) }
+  claim if result is some(group) { all_eligible(group, samples, studied) }
 
   tried = candidates(samples, names.size, studied)
   scores = score(tried)
@@ -178,7 +271,7 @@ fn search_round(samples: Samples, names: [Text], studied: TestId) -> Group? {
     .map(each => (each.test, scores[each.counts]))
     .sorted_by(((test, scored)) => (scored.rank, names[test][..]))
     .map(((test, scored)) => Lead { test, is_strong: scored.is_strong })
-  prove every lead in leads { is_eligible(lead.test, samples.hits, studied) }
+  prove every lead in leads { is_eligible(lead.test, samples, studied) }
   Group { best: try leads.first(), alternatives: leads[1..] }
 }
 
@@ -189,11 +282,13 @@ fn Group.has(self, test: TestId) -> Bool {
 // Returns a group for each strong lead. If there's none, it returns the best weak one's, if any.
 pub fn search(samples: Samples, names: [Text], studied: TestId) -> List<Group> {
   proved require samples.are_consistent()
-  claim every group in result { all_eligible(group, samples.hits, studied) }
+  claim every group in result { all_eligible(group, samples, studied) }
 
   var rest = copy samples, groups = List<Group>()
   while search_round(rest, names, studied) is some(next) {
-    invariant rest.are_consistent() and every hit in rest.hits { samples.hits.has(hit) }
+    invariant rest.are_consistent() and every hit: Trial {
+      if rest.has_hit(hit) { samples.has_hit(hit) }
+    }
 
     if not next.best.is_strong {
       return if groups.is_empty() { [next] } else { groups }

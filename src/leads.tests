@@ -1,5 +1,5 @@
 import ./examples
-import ./lives { Run }
+import ./lives { Outcome, Run }
 
 const names: List<Text> = ["v", "e", "d", "c", "b", "a"]
 
@@ -139,5 +139,51 @@ test "a test is counted in just the samples that it ran before" (builds: List<Li
     expect presence(samples, history.names.size) == List.filled_by(history.names.size, id => {
       samples.count(sample => sample.earlier.any(run => run.test == id))
     })
+  }
+}
+
+table Word | text: Str {
+  a        | "a"
+  b        | "b"
+  v_passes | "v"
+  v_fails  | "v!"
+  cut      | "#"
+  restart  | "|"
+}
+
+// Returns the runs that didn't end like the one before them in their life, and those that did.
+fn by_streak(trials: [Trial], outcome: Outcome) -> (List<Trial>, List<Trial>) {
+  var firsts = List<Trial>(), repeats = List<Trial>()
+  for streak in trials.chunks_by(trial => (trial.life, trial.outcome)) {
+    if streak[0].outcome != outcome { continue }
+    firsts.push(streak[0])
+    repeats.extend(streak[1..])
+  }
+
+  (firsts, repeats)
+}
+
+fn share_of(trials: [Trial], test: TestId) -> Share {
+  present = trials.count(trial => trial.earlier.any(run => run.test == test))
+  Share { known: trials.size, present }
+}
+
+test "a test's counts are as if the runs that are not known for it had never been" (
+  builds: List<List<Word>>,
+) {
+  lives = ["v a b"] + builds.map(words => words.map(word => word.text).join(" "))
+  history = examples.history_of(lives.map(life => life[..]))
+  trials = evidence.trials_at(history, evidence.index(history)[examples.id(history, "v")])
+  for test in [examples.id(history, "a"), examples.id(history, "b")] {
+    known = trials.filter(trial => {
+      trial.earlier.any(run => run.test == test) or not (trial.cut is some(cut) and cut.hides(test))
+    })
+
+    for outcome in [Outcome.failed, :passed] {
+      (firsts, repeats) = by_streak(trials, outcome)
+      side = Side(firsts, repeats, history.names.size)
+      expect side.runs(test) == share_of(known.filter(trial => trial.outcome == outcome), test)
+      expect side.streaks(test) == share_of(by_streak(known, outcome).0, test)
+    }
   }
 }
