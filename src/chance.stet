@@ -52,12 +52,22 @@ fn choose(n: Int, k: Int) -> Nat {
   ways
 }
 
-// The same chance with no rounding, which is far slower. It counts the ways to pick the hits.
+// The same chance with no rounding, which is far slower. It counts the ways to pick the hits, or
+// the samples that the test is in if there are fewer of those ways.
 fn Table.exact_chance(self) -> Fraction {
   require @leans_to_hits()
 
   present = @hits_with + @misses_with
   absent = @hits + @misses - present
+  if min(present, absent) < min(@hits, @misses) {
+    return Table {
+      hits: present,
+      misses: absent,
+      hits_with: @hits_with,
+      misses_with: @hits - @hits_with,
+    }.exact_chance()
+  }
+
   var term = choose(present, @hits_with).mul(choose(absent, @hits - @hits_with)), sum = term
   for k in @hits_with..min(@hits, present) {
     term = scaled(term, (@hits - k) * (present - k), (k + 1) * (@misses - present + k + 1))

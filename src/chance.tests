@@ -24,7 +24,10 @@ test "every small table agrees with counting the possibilities" {
     for misses_with in 0..=misses {
       counts = Table { hits, misses, hits_with, misses_with }
       if counts.leans_to_hits() {
-        expect (counts.ln_chance().exp() - chance_by_counting(counts)).abs() < 1e-12
+        counted = chance_by_counting(counts)
+        expect (counts.ln_chance().exp() - counted).abs() < 1e-12
+        Fraction { numerator, denominator } = counts.exact_chance()
+        expect numerator.to_integer().divide_to_float(denominator.to_integer()) == counted
       }
     }
   }

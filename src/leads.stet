@@ -141,48 +141,52 @@ fn last_of_streaks(firsts: [Trial], repeats: [Trial]) -> List<Trial> {
   lasts
 }
 
-// The hits or the misses, with how many of them each test is in.
-data Side {
-  firsts: Size,
-  repeats: Size,
-  in_firsts: List<Int>,
-  in_repeats: List<Int>,
-  doubts: Doubts?,  // none if no sample follows a cut
-}
+// How many samples are known for a test, and how many of those it's in.
+data Share { known: Int, present: Int }
 
-data Doubts { firsts: List<Int>, repeats: List<Int>, lasts: List<Int> }
+// Every test's share of some samples. `doubts` is none if no sample follows a cut.
+data Census { size: Size, presence: List<Int>, doubts: List<Int>? }
 
-fn Side.new(firsts: [Trial], repeats: [Trial], test_count: Size) -> Side {
-  Side {
-    firsts: firsts.size,
-    repeats: repeats.size,
-    in_firsts: presence(firsts, test_count),
-    in_repeats: presence(repeats, test_count),
-    doubts: if firsts.all(first => first.cut is none) {
-      none
-    } else {
-      Doubts {
-        firsts: doubts(firsts, test_count),
-        repeats: doubts(repeats, test_count),
-        lasts: doubts(last_of_streaks(firsts, repeats), test_count),
-      }
-    },
+fn Census.new(samples: [Trial], test_count: Size) -> Census {
+  has_cuts = samples.any(sample => sample.cut is not none)
+  Census {
+    size: samples.size,
+    presence: presence(samples, test_count),
+    doubts: if has_cuts { doubts(samples, test_count) } else { none },
   }
 }
 
-// How many of a side's samples are known for a test, and how many of those it's in.
-data Share { known: Int, present: Int }
+fn Census.share(self, test: Size) -> Share {
+  not_known = if @doubts is some(counts) { counts[test] } else { 0 }
+  Share { known: @size - not_known, present: @presence[test] }
+}
+
+// The hits or the misses. `lasts` are the last runs of the streaks, which only matter after a cut.
+data Side { firsts: Census, repeats: Census?, lasts: Census? }
+
+fn Side.new(firsts: [Trial], repeats: [Trial], test_count: Size) -> Side {
+  var side = Side { firsts: Census(firsts, test_count), repeats: none, lasts: none }
+  if repeats.is_empty() { return side }
+  side.repeats = Census(repeats, test_count)
+  if side.firsts.doubts is not none {
+    side.lasts = Census(last_of_streaks(firsts, repeats), test_count)
+  }
+
+  side
+}
 
 fn Side.runs(self, test: Size) -> Share {
-  not_known = @doubts.map(each => each.firsts[test] + each.repeats[test]) else 0
-  Share { known: @firsts + @repeats - not_known, present: @in_firsts[test] + @in_repeats[test] }
+  firsts = @firsts.share(test)
+  repeats = @repeats?.share(test) else return firsts
+  Share { known: firsts.known + repeats.known, present: firsts.present + repeats.present }
 }
 
 // A streak stands as the first of its runs that's known for the test. If that isn't its very first,
 // the test ran again in the middle of the streak, which is therefore after it.
 fn Side.streaks(self, test: Size) -> Share {
-  (firsts, lasts) = @doubts.map(each => (each.firsts[test], each.lasts[test])) else (0, 0)
-  Share { known: @firsts - lasts, present: @in_firsts[test] + firsts - lasts }
+  firsts = @firsts.share(test)
+  lasts = @lasts?.share(test) else return firsts
+  Share { known: lasts.known, present: firsts.present + lasts.known - firsts.known }
 }
 
 fn table_of(hits: Share, misses: Share) -> Table {
@@ -209,8 +213,11 @@ fn candidates(samples: Samples, test_count: Size, studied: TestId) -> List<Candi
 
   hits = Side(samples.hits, samples.repeated_hits, test_count)
   misses = Side(samples.misses, samples.repeated_misses, test_count)
+  has_lasts = hits.lasts is not none or misses.lasts is not none
   var found = List<Candidate>(), judged = Map<(Table, Table), Table>()
   for id in 0..test_count {
+    // In a large suite, most tests may be in no sample, and this passes over them quickly.
+    if not has_lasts and hits.firsts.presence[id] + misses.firsts.presence[id] == 0 { continue }
     counts = table_of(hits.streaks(id), misses.streaks(id))
     if id != studied and 0 < counts.hits_with + counts.misses_with < counts.hits + counts.misses {
       with_repeats = table_of(hits.runs(id), misses.runs(id))
@@ -264,6 +271,7 @@ fn score(tried: [Candidate]) -> Map<Table, Score> {
 fn search_round(samples: Samples, names: [Text], studied: TestId) -> Group? {
   claim if result is some(group) { all_eligible(group, samples, studied) }
 
+  if samples.hits.is_empty() or samples.misses.is_empty() { return none }
   tried = candidates(samples, names.size, studied)
   scores = score(tried)
   leads = tried
