@@ -116,6 +116,7 @@ pub fn Chance.is_below_one_in(self, n: Int) -> Bool {
 // Returns the table that luck would explain more easily.
 pub fn weaker(one: Table, other: Table) -> Table {
   require one.leans_to_hits()
+  claim result.leans_to_hits() == other.leans_to_hits()
 
   if not other.leans_to_hits() or Chance(other).exceeds(Chance(one)) { other } else { one }
 }

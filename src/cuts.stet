@@ -4,6 +4,17 @@
 import ./events { Event }
 import ./lives { Life, TestId }
 
+spec fn names(event: Event<TestId>?, test: TestId) -> Bool {
+  event == :start(test)
+    or event == :passed(test)
+    or event == :failed(test)
+    or event == :skipped(test)
+}
+
+spec fn has_no_restart(events: [Event<TestId>], from: Int, until: Int) -> Bool {
+  every at in from..until { events.get(at) is not some(:boot | :exit | :crash) }
+}
+
 fn test_named(event: Event<TestId>) -> TestId? {
   match event {
     :start(test) | :passed(test) | :failed(test) | :skipped(test) => test
@@ -14,9 +25,7 @@ fn test_named(event: Event<TestId>) -> TestId? {
 // One of the events before `until` starts or ends the test, and no restart can be read after it.
 pub spec fn may_have_run(events: [Event<TestId>], test: TestId, until: Int) -> Bool {
   any at in 0..until {
-    events.get(at) is some(:start(named) | :passed(named) | :failed(named) | :skipped(named))
-      and named == test
-      and every later in at..until { events.get(later) is not some(:boot | :exit | :crash) }
+    names(events.get(at), test) and has_no_restart(events, at, until)
   }
 }
 
@@ -24,15 +33,53 @@ pub spec fn may_have_run(events: [Event<TestId>], test: TestId, until: Int) -> B
 // test that they name, with the position of the first event that does.
 pub data Stretch { first_named: List<(TestId, Int)> } where first_named.is_sorted()
 
+spec fn Stretch.names_before(self, test: TestId, until: Int) -> Bool {
+  any (named, at) in @first_named { named == test and at < until }
+}
+
+// The stretch is right about every life that begins at `from`, or later with no restart between.
+spec fn Stretch.covers(self, events: [Event<TestId>], from: Int) -> Bool {
+  every until in from..=events.size {
+    if has_no_restart(events, from, until) {
+      every test: TestId {
+        @names_before(test, until) == may_have_run(events, test, until)
+      }
+    }
+  }
+}
+
+spec fn begins_stretch(events: [Event<TestId>], at: Int) -> Bool {
+  at == 0 or events.get(at - 1) is some(:boot | :exit | :crash)
+}
+
 fn read_stretch(events: [Event<TestId>], start: Size) -> Stretch {
+  proved require begins_stretch(events, start)
+  claim result.covers(events, start)
+
+  restart = events[start..].find_where(event => event is :boot | :exit | :crash)
+  end = restart.map(offset => start + offset) else events.size
   var first_named = List<(TestId, Int)>(), seen = Set<TestId>()
-  for at in start..events.size {
-    if events[at] is :boot | :exit | :crash { break }
+  for at in start..end {
+    invariant every (test, first) in first_named {
+      start <= first < at and names(events.get(first), test)
+    }
+
+    invariant every test in seen {
+      any (named, _) in first_named { named == test }
+    }
+
+    invariant every done in start..at {
+      every test: TestId {
+        if names(events.get(done), test) {
+          any (named, first) in first_named { named == test and first <= done }
+        }
+      }
+    }
+
     if test_named(events[at]) is some(test) and seen.add(test) { first_named.push((test, at)) }
   }
 
-  first_named.sort()
-  Stretch { first_named }
+  Stretch { first_named: first_named.sorted() }
 }
 
 // The cut before a life that begins at the event `at`. A process can be cut very many times, so
@@ -41,8 +88,7 @@ pub data Cut { stretch: Frozen<Stretch>, at: Size, number: Int }
 
 // There's a cut, and the test was named before it.
 pub spec fn is_hidden(cut: read Cut?, test: TestId) -> Bool {
-  cut is some(each)
-    and any (named, at) in each.stretch.first_named { named == test and at < each.at }
+  cut is some(each) and each.stretch.names_before(test, each.at)
 }
 
 pub fn Cut.hides(self, test: TestId) -> Bool {
@@ -54,9 +100,25 @@ pub fn Cut.hides(self, test: TestId) -> Bool {
     and at < @at
 }
 
+// The cut is right for a life that begins at the event `at`, and for later ones in its stretch.
+pub spec fn is_cut_before(cut: read Cut?, events: [Event<TestId>], at: Int) -> Bool {
+  if cut is some(each) {
+    each.at == at and each.stretch.covers(events, at)
+  } else {
+    begins_stretch(events, at)
+  }
+}
+
 // Returns the cut before a life that begins at the event `at`, or none if the life is the first
 // thing since a restart. `previous` is the process's life before it.
 pub fn cut_before(events: [Event<TestId>], at: Size, previous: read Life?) -> Cut? {
+  proved require at <= events.size
+  proved require if previous is some(life) {
+    life.first_event <= at and is_cut_before(life.cut, events, life.first_event)
+  }
+
+  claim is_cut_before(result, events, at)
+
   previous_at = previous?.first_event else 0
   restart = events[previous_at..at].find_last_where(event => event is :boot | :exit | :crash)
   if restart is none and previous?.cut is some(cut) {

@@ -248,6 +248,14 @@ pub spec fn is_exact(evidence: Evidence, trials: [Trial], test: TestId) -> Bool 
     and is_tally_of(evidence.not_known, trials, trial => is_not_known(trial, test))
 }
 
+pub spec fn adds_up_to(evidence: Evidence, total: Tally) -> Bool {
+  Evidence { after, without, not_known } = evidence
+  after.failed + without.failed + not_known.failed == total.failed
+    and after.passed + without.passed + not_known.passed == total.passed
+    and after.no_ending + without.no_ending + not_known.no_ending == total.no_ending
+    and after.skipped + without.skipped + not_known.skipped == total.skipped
+}
+
 pub fn weigh(trials: [Trial], test: TestId) -> Evidence {
   proved require are_consistent(trials)
   claim is_exact(result, trials, test)
@@ -265,4 +273,39 @@ pub fn weigh(trials: [Trial], test: TestId) -> Evidence {
   }
 
   Evidence { after, without, not_known }
+}
+
+pub proof fn has_each_run_once(evidence: Evidence, trials: [Trial], test: TestId, total: Tally) {
+  require is_exact(evidence, trials, test) and is_tally_of(total, trials, _ => true)
+  claim adds_up_to(evidence, total)
+  claim if every trial in trials { trial.cut is none } { evidence.not_known == Tally {} }
+
+  Evidence { after, without, not_known } = evidence
+  has_each_ending_once(trials, test, :failed, after.failed, without.failed, not_known.failed)
+  has_each_ending_once(trials, test, :passed, after.passed, without.passed, not_known.passed)
+  has_each_ending_once(
+    trials, test, :no_ending, after.no_ending, without.no_ending, not_known.no_ending,
+  )
+  has_each_ending_once(trials, test, :skipped, after.skipped, without.skipped, not_known.skipped)
+}
+
+proof fn has_each_ending_once(
+  trials: [Trial],
+  test: TestId,
+  outcome: Outcome,
+  after: Int,
+  without: Int,
+  not_known: Int,
+) {
+  require after == trials.count(trial => includes(trial.earlier, test) and trial.outcome == outcome)
+  require without == trials.count(trial => is_without(trial, test) and trial.outcome == outcome)
+  require not_known == trials.count(trial => is_not_known(trial, test) and trial.outcome == outcome)
+  claim after + without + not_known == trials.count(trial => trial.outcome == outcome)
+  claim if every trial in trials { trial.cut is none } { not_known == 0 }
+}
+
+pub proof fn since_is_after(trials: [Trial], suspect: TestId, after: Tally) {
+  require is_tally_of(after, trials, trial => includes(trial.earlier, suspect))
+  claim is_tally_of(after, since(trials, suspect), _ => true)
+  claim every trial in since(trials, suspect) { trial.cut is none }
 }

@@ -399,6 +399,7 @@ spec fn is_sound(finding: Finding, history: History, places: [Place], settings: 
     })
     and every cause in finding.causes {
       is_fair(cause, history, finding.test, trials, settings)
+        and rows_add_up(cause, finding.total)
         and has_shortest_failure(cause, history, finding.test, settings)
         and every ordering in cause.orderings {
           ordering.tests.size <= 8 and is_from_a_life(ordering, finding.test, trials, settings)
@@ -433,11 +434,51 @@ fn unexplained_by(causes: [Cause], trials: [Trial]) -> List<Trial> {
   rest
 }
 
+// A suspect's rows add up to the test's totals. A cleaner's two add up to its suspect's "after it".
+spec fn rows_add_up(cause: Cause, total: Tally) -> Bool {
+  (every suspect in cause.suspects.listed { evidence.adds_up_to(suspect.evidence, total) })
+    and every ranking in cause.cleaners {
+      every cleaner in ranking.listed {
+        cleaner.evidence.not_known == Tally {}
+          and evidence.adds_up_to(cleaner.evidence, cause.suspects.best().evidence.after)
+      }
+    }
+}
+
+proof fn rows_are_complete(
+  cause: Cause,
+  history: History,
+  victim: TestId,
+  trials: [Trial],
+  total: Tally,
+  settings: Settings,
+) {
+  require is_fair(cause, history, victim, trials, settings)
+    and evidence.is_tally_of(total, trials, _ => true)
+  claim rows_add_up(cause, total)
+
+  prove every suspect in cause.suspects.listed { evidence.adds_up_to(suspect.evidence, total) } by {
+    evidence.has_each_run_once(suspect.evidence, trials, suspect.test, total)
+  }
+
+  spec after = cause.suspects.best().evidence.after
+  spec since = evidence.since(trials, cause.suspect())
+  evidence.since_is_after(trials, cause.suspect(), after)
+  prove every ranking in cause.cleaners {
+    every cleaner in ranking.listed {
+      cleaner.evidence.not_known == Tally {} and evidence.adds_up_to(cleaner.evidence, after)
+    }
+  } by {
+    evidence.has_each_run_once(cleaner.evidence, since, cleaner.test, after)
+  }
+}
+
 fn investigate(history: History, victim: TestId, places: [Place], settings: Settings) -> Finding {
   proved require evidence.lists_runs(history, victim, places)
   claim result.test == victim and is_sound(result, history, places, settings)
 
   trials = evidence.trials_at(history, places)
+  prove are_consistent(trials)
   causes = rank(history.names, victim, trials, :failure, settings).map(suspects => {
     cleaners = find_cleaners(history.names, victim, trials, suspects.best().test, settings)
     cause_of(victim, trials, suspects, cleaners, settings)
@@ -463,9 +504,14 @@ fn investigate(history: History, victim: TestId, places: [Place], settings: Sett
   prove every cause in causes { is_fair(cause, history, victim, trials, settings) }
   prove every cause in causes { has_shortest_failure(cause, history, victim, settings) }
 
+  total = evidence.tally(trials)
+  prove every cause in causes { rows_add_up(cause, total) } by {
+    rows_are_complete(cause, history, victim, trials, total, settings)
+  }
+
   Finding {
     test: victim,
-    total: evidence.tally(trials),
+    total,
     unexplained: evidence.tally(unexplained_by(causes, trials)),
     causes,
   }

@@ -31,15 +31,12 @@ pub spec fn Samples.are_consistent(self) -> Bool {
     and are_consistent(@repeated_misses)
 }
 
-pub spec fn Samples.has_hit(self, trial: Trial) -> Bool {
-  @hits.has(trial) or @repeated_hits.has(trial)
-}
+pub spec fn Samples.all_hits(self) -> [Trial] { @hits + @repeated_hits }
 
 fn Samples.without(take self, test: TestId) -> Samples {
   proved require @are_consistent()
-  claim result.are_consistent() and every hit: Trial {
-    if result.has_hit(hit) { (old self).has_hit(hit) }
-  }
+  claim result.are_consistent()
+    and every hit in result.all_hits() { (old self).all_hits().has(hit) }
 
   Samples {
     hits: evidence.split(@hits, test).1,
@@ -56,13 +53,13 @@ pub data Group { best: Lead, alternatives: List<Lead> }
 
 // Whether a test may be a lead at all. The test under study may not, since retries would make its
 // failures look like its own doing.
-pub spec fn is_eligible(test: TestId, samples: Samples, studied: TestId) -> Bool {
-  test != studied and any hit: Trial { samples.has_hit(hit) and includes(hit.earlier, test) }
+pub spec fn is_eligible(test: TestId, hits: [Trial], studied: TestId) -> Bool {
+  test != studied and any hit in hits { includes(hit.earlier, test) }
 }
 
-pub spec fn all_eligible(group: Group, samples: Samples, studied: TestId) -> Bool {
-  is_eligible(group.best.test, samples, studied)
-    and every lead in group.alternatives { is_eligible(lead.test, samples, studied) }
+pub spec fn all_eligible(group: Group, hits: [Trial], studied: TestId) -> Bool {
+  is_eligible(group.best.test, hits, studied)
+    and every lead in group.alternatives { is_eligible(lead.test, hits, studied) }
 }
 
 // Returns how many of the samples each test is in, indexed by TestId.
@@ -165,6 +162,15 @@ fn Census.share(self, test: Size) -> Share {
 data Side { firsts: Census, repeats: Census?, lasts: Census? }
 
 fn Side.new(firsts: [Trial], repeats: [Trial], test_count: Size) -> Side {
+  claim every id in 0..test_count {
+    if result.firsts.presence[id] > 0
+        or (result.repeats is some(census) and census.presence[id] > 0) {
+      any sample in firsts + repeats {
+        any run in sample.earlier { run.test == id }
+      }
+    }
+  }
+
   var side = Side { firsts: Census(firsts, test_count), repeats: none, lasts: none }
   if repeats.is_empty() { return side }
   side.repeats = Census(repeats, test_count)
@@ -208,7 +214,7 @@ data Candidate { test: TestId, counts: Table }
 // to fail more in its second round, as a run there would only count if it differed from the first.
 fn candidates(samples: Samples, test_count: Size, studied: TestId) -> List<Candidate> {
   claim every each in result {
-    if each.counts.leans_to_hits() { is_eligible(each.test, samples, studied) }
+    if each.counts.leans_to_hits() { is_eligible(each.test, samples.all_hits(), studied) }
   }
 
   hits = Side(samples.hits, samples.repeated_hits, test_count)
@@ -216,6 +222,10 @@ fn candidates(samples: Samples, test_count: Size, studied: TestId) -> List<Candi
   has_lasts = hits.lasts is not none or misses.lasts is not none
   var found = List<Candidate>(), judged = Map<(Table, Table), Table>()
   for id in 0..test_count {
+    invariant every pair, weaker in judged {
+      if weaker.leans_to_hits() { pair.1.hits_with > 0 }
+    }
+
     // In a large suite, most tests may be in no sample, and this passes over them quickly.
     if not has_lasts and hits.firsts.presence[id] + misses.firsts.presence[id] == 0 { continue }
     counts = table_of(hits.streaks(id), misses.streaks(id))
@@ -227,6 +237,7 @@ fn candidates(samples: Samples, test_count: Size, studied: TestId) -> List<Candi
         counts
       }
 
+      prove if weaker.leans_to_hits() { with_repeats.hits_with > 0 }
       found.push(Candidate { test: TestId(id), counts: weaker })
     }
   }
@@ -269,7 +280,7 @@ fn score(tried: [Candidate]) -> Map<Table, Score> {
 
 // Ties go by name, so that the order of the logs doesn't matter.
 fn search_round(samples: Samples, names: [Text], studied: TestId) -> Group? {
-  claim if result is some(group) { all_eligible(group, samples, studied) }
+  claim if result is some(group) { all_eligible(group, samples.all_hits(), studied) }
 
   if samples.hits.is_empty() or samples.misses.is_empty() { return none }
   tried = candidates(samples, names.size, studied)
@@ -279,7 +290,7 @@ fn search_round(samples: Samples, names: [Text], studied: TestId) -> Group? {
     .map(each => (each.test, scores[each.counts]))
     .sorted_by(((test, scored)) => (scored.rank, names[test][..]))
     .map(((test, scored)) => Lead { test, is_strong: scored.is_strong })
-  prove every lead in leads { is_eligible(lead.test, samples, studied) }
+  prove every lead in leads { is_eligible(lead.test, samples.all_hits(), studied) }
   Group { best: try leads.first(), alternatives: leads[1..] }
 }
 
@@ -290,13 +301,11 @@ fn Group.has(self, test: TestId) -> Bool {
 // Returns a group for each strong lead. If there's none, it returns the best weak one's, if any.
 pub fn search(samples: Samples, names: [Text], studied: TestId) -> List<Group> {
   proved require samples.are_consistent()
-  claim every group in result { all_eligible(group, samples, studied) }
+  claim every group in result { all_eligible(group, samples.all_hits(), studied) }
 
   var rest = copy samples, groups = List<Group>()
   while search_round(rest, names, studied) is some(next) {
-    invariant rest.are_consistent() and every hit: Trial {
-      if rest.has_hit(hit) { samples.has_hit(hit) }
-    }
+    invariant rest.are_consistent() and every hit in rest.all_hits() { samples.all_hits().has(hit) }
 
     if not next.best.is_strong {
       return if groups.is_empty() { [next] } else { groups }

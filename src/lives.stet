@@ -25,8 +25,8 @@ pub table End | label: Str {
 }
 
 // The tests that one process ran, in order. Each run is two events, its start and its ending, so
-// run k starts at event `first_event + 2 * k`. `cut` is none if the log shows where the process
-// began.
+// run k starts at event `first_event + 2 * k`. `cut` is none if the life comes straight after a
+// readable restart, or at the process's first event.
 pub data Life { first_event: Size, cut: Cut?, runs: List<Run>, end: End }
 
 // Returns the position of the first event after the life's runs.
@@ -76,7 +76,7 @@ spec fn has_start_at(life: Life, at: Int) -> Bool {
 fn read_life(events: [Event<TestId>], first_event: Size, take cut: Cut?) -> Life {
   require first_event <= events.size
   claim result.first_event == first_event and result.next_event() <= events.size
-  claim matches(events, result)
+  claim matches(events, result) and result.cut == old cut
   claim result.end == end_of(events.get(result.next_event()))
 
   var runs = List<Run>(), at: Int = first_event
@@ -95,10 +95,17 @@ fn read_life(events: [Event<TestId>], first_event: Size, take cut: Cut?) -> Life
   Life { first_event, cut, runs, end: end_of(events.get(at)) }
 }
 
+// The life's cut hides just the tests that the log shows may have run before the life.
+spec fn remembers(events: [Event<TestId>], life: Life) -> Bool {
+  every test: TestId {
+    cuts.is_hidden(life.cut, test) == cuts.may_have_run(events, test, life.first_event)
+  }
+}
+
 // Each life matches the events. They're in order and don't overlap, and no start is left out of
 // them.
 pub spec fn is_rebuilt(events: [Event<TestId>], lives: [Life]) -> Bool {
-  (every life in lives { matches(events, life) })
+  (every life in lives { matches(events, life) and remembers(events, life) })
     and (every i in 1..lives.size { lives[i - 1].next_event() <= lives[i].first_event })
     and every at, event in events {
       if event is :start(_) {
@@ -121,6 +128,18 @@ pub fn rebuild(events: [Event<TestId>]) -> List<Life> {
   claim every life in result {
     every at in life.first_event..life.next_event() {
       events.get(at) is not some(:boot | :exit | :crash | :lost)
+    }
+  }
+
+  // No test that may have run before a run is forgotten. It's earlier in the life, or behind its
+  // cut.
+  claim every life in result {
+    every k in 0..life.runs.size {
+      every test: TestId {
+        if cuts.may_have_run(events, test, life.first_event + 2 * k) {
+          cuts.is_hidden(life.cut, test) or any run in life.runs[..k] { run.test == test }
+        }
+      }
     }
   }
 
@@ -158,6 +177,10 @@ pub fn rebuild(events: [Event<TestId>]) -> List<Life> {
   var lives = List<Life>(), at = 0
   if events.first() is some(:exit | :crash) { lives.push(read_life(events, 0, none)) }
   while at < events.size {
+    invariant every life in lives {
+      life.first_event <= at and cuts.is_cut_before(life.cut, events, life.first_event)
+    }
+
     invariant every done in 0..=at {
       if events.get(done) is some(:exit | :crash) { is_between_lives(events, lives, done) }
     }
