@@ -58,13 +58,22 @@ no two processes share all three fields. A process's lines have to be in one log
 
 Write each line in one piece, with its line break. An event that's torn or malformed may have been a
 restart, so it cuts the life of any process that it could have restarted (NOTES.md has the details).
-Runs after a cut count as "without" the tests before it, so if there are warnings, the counts can
-overstate a link as well as understate it.
+So do lines that don't fit together, such as an ending with no start. After a cut, it's "not known"
+whether the tests before it ran in the same process.
+
+The format has no checksum, so there are two limits:
+- Damage that reads as a good event is believed. If a process ID is used again and its `boot` line is
+  missing or reads as another process's, as `1 w. 5 boot` does, two lives are taken as one. If two
+  workers in the same test write their lines in pieces, one can get the other's `pass`.
+- A test whose lines are all lost isn't seen, so the runs after it count as "without" it.
 
 ## Reading a report
 - **For and against.** A run is for a suspect if it failed after it or passed without it, and against
   it otherwise. Runs that were skipped or have no ending are shown, but are neither. A cleaner's
   counts are of the runs after its suspect.
+- **Not known** has the runs that the suspect may have run before, with a cut between them. They're
+  neither for nor against, and play no part in its rank or its strength. **Without any numbered
+  suspect** leaves them out too.
 - **Strong evidence** means that luck would give so clear a link less than 1% of the time, allowing
   for the number of tests compared for that one failing test. Weak evidence is only a guess: a test that fails at random
   usually gets one. Even a strong link isn't proof, so try the orderings.
@@ -83,6 +92,9 @@ Proved, from the events that were read from each line to the lives:
   and from one log. Every test that started in them is in exactly one life, under its own name.
 - A life never spans a restart, an unreadable event of its process, or an unreadable event between
   two tests that could be any process's.
+- A life remembers just the tests that its process's starts and endings named before it, since the
+  last readable restart. So any test that the log shows may have run before a run, with no restart
+  between, is either earlier in its life or remembered.
 - A life is only said to have exited, crashed or restarted if its next event says so. Each `exit` and
   `crash` ends a life, unless it comes straight after another or after damage.
 - A run has passed only if the process's very next event says that this test passed. So a test with
@@ -99,16 +111,20 @@ Proved, from the lives to the findings that `suspects` prints:
 - A cleaner ran after its suspect and before a run that passed, in one life, with no other run of the
   suspect between them. No test is its own suspect or cleaner.
 - A test's totals, the counts of every suspect and cleaner, and those without any numbered suspect
-  are exact for the lives as they were rebuilt, cuts included. They count each run that they cover once.
+  are exact. They count each run that they cover once.
+- A run is never "without" a suspect that's earlier in its life, or that its life remembers. If it's
+  only remembered, the run is "not known", and is counted neither for nor against.
+- A suspect's rows add up to the test's totals. A cleaner has no run that's "not known", and its rows
+  add up to its suspect's "after it".
 - The shortest failure is a real failure after that suspect, and none came sooner in its life.
 - An ordering has at most 8 tests. Apart from "passes alone?", they ran in that order in one life,
   perhaps with others between, and the last one ended there as the ordering predicts.
 
 Only tested:
 - Reading the files, and finding and parsing the events in a line. The proofs take on trust what the
-  parser says of a line, and can't see a restart that left no trace in the log (see NOTES.md).
-- The statistics, the ranking and its ties, that an accusation's counts speak for it, and that any
-  suspect, cleaner or ordering is found at all.
+  parser says of a line, and can't see a restart that left no trace in the log (see "The log").
+- The statistics, the ranking and its ties, that the ranking leaves out the runs that are "not known",
+  that an accusation's counts speak for it, and that any suspect, cleaner or ordering is found at all.
 - Passing the options, the logs and the lives from one proved part to the next, the order of the
   report and of a worker's processes, the printing and the exit code.
 
@@ -116,4 +132,4 @@ The tests run the whole command on generated logs, two at a time, with damaged l
 without `--no-ending-fails`. They compare its counts, orderings, shortest failures and warnings with a
 separate model. They also check the ranking against whole-number arithmetic, look for planted faults
 in a million runs, tear a line and stop a log at every byte, time processes that repeat one test half
-a million times, and run the orderings that are proposed for example/.
+a million times or are cut 100,000 times, and run the orderings that are proposed for example/.
