@@ -1,10 +1,7 @@
 # Notes
 
 ## Open questions
-- **Should retries on both sides of a cut be one streak?** A streak ends with its life, as at a
-  restart. So one failure after p, and a process in which v passes 100 times with a stray line after
-  each, give strong evidence against p, where the same log with no strays gives weak. The counts are
-  right in both. Joining the streaks would weaken real evidence if the cuts did hide restarts.
+None.
 
 ## Rules that must always hold
 1. A test is only accused if it ran before a failure in the same worker process, with no restart
@@ -19,6 +16,10 @@
    process with no restart between.
 8. An accusation's rows add up to the test's totals, or for a cleaner to its suspect's "after it" row.
 9. Nobody is accused on the strength of a run that's "not known" for them.
+10. An ordering is confirmed only if every trial of it failed, and every trial with one earlier test
+    left out passed. A void trial is neither.
+11. A confirmed ordering's tests ran in that order in one life, ending in a failure.
+12. A name reaches the runner unchanged, and is never run as shell code.
 
 ## Other rules
 - The log's format stays as README.md gives it, with no checksum or new field. Damage that reads as a
@@ -51,6 +52,7 @@
 - A test's runs in one life that end the same way in a row, a streak, are all counted. The ranking
   weighs them both as one and as many, and judges each suspect or cleaner by whichever says less for
   it. As one, a streak stands as the first of its runs that's known for that suspect.
+- A streak ends with its life, also at a cut.
 - Suspects are ranked by Fisher's exact test, and ties go by name. Chances are compared exactly, with
   each other and with the limits, so one of exactly 1% is weak. Each numbered suspect is chosen on the
   runs that are "without" all the numbered ones above it, though its counts are of all the runs.
@@ -58,7 +60,25 @@
 - A weak suspect is only numbered if there's no strong one. A weak cleaner is only numbered if no run
   is against it.
 - Cleaners are sought for numbered suspects alone, in what ran since the suspect's last run.
-- An ordering has at most 8 tests, and its names are quoted for a shell. A character that isn't safe to
-  show is written there as `"$(printf '\011')"`, and in the rest of the report as U+FFFD.
+- An ordering that `suspects` proposes has at most 8 tests.
+- A printed ordering's names are quoted for a shell. A character that isn't safe to show is written
+  there as `"$(printf '\011')"`, and in the rest of the report as U+FFFD.
 - The report lists tests with a strong suspect first, then those with a weak one, then the rest, and
   within each by their number of failures.
+
+### Confirming
+- Only `confirm` runs anything. A trial runs the runner with an ordering's names as arguments. At the
+  timeout it's killed with all that it started, and what it wrote stands. Its exit code is ignored.
+- A trial's output is a log of its own. It's void unless no line is damaged, only one life started
+  tests, and those were exactly the ordering. Otherwise it ends as its last run did.
+- An ordering always fails, or passes, if it does so in all of `--tries` trials. No ordering gets more,
+  even if several searches come to it, and a printed row counts exactly that many.
+- There's no search unless the test always passes alone. Each numbered suspect gets one, from the
+  shortest failure that's after it and "without" all those above it. With no suspect there's one, from
+  the failure with fewest runs before it. Ties go as for the report's shortest failure.
+- A failure's ordering has the other tests that ran earlier in its life, each once, where it last ran,
+  and may have any length. If it always fails, tests are left out until no one more can be.
+- With three tries, one polluter among 1,000 earlier tests takes at most 50 trials, and two that are
+  both needed at most 100.
+- `confirm` refuses if the test never failed, if the very first trial is void, or if a name in any of
+  the chosen failures' orderings begins with `-`. The names are checked before anything is run.
