@@ -2,7 +2,7 @@
 import ./evidence { Tally }
 import ./findings { Settings, Verdict }
 import ./lives { TestId }
-import ./trials { Ending, Flaw }
+import ./trials { Ending }
 
 // Runs one trial of the earlier tests, and then the test under study.
 pub port Runner {

@@ -1,10 +1,14 @@
 import cli
 import io
+import ./bench { Bench, FirstTrialIsVoid, Runner, Tries }
 import ./findings
 import ./history { History }
 import ./lives { TestId }
 import ./logs
+import ./replays { Replay }
 import ./report
+import ./shell_runner { ShellRunner }
+import ./shrink
 import ./timeline
 
 // Finds earlier tests that seem to make later ones fail. Each LOG is a file, a folder of them, or -
@@ -13,6 +17,7 @@ import ./timeline
 type Command =
   | suspects(log: Logs, SuspectsOptions)  // rank the suspects for each test that went wrong
   | lives(log: Logs, LivesOptions)        // list what each worker process ran, in order
+  | confirm(log: Logs, ConfirmOptions)    // run tests to find the ones that a failure needs
 
 type Logs = List<cli.FileOrDash> where it.size > 0
 
@@ -28,11 +33,25 @@ data LivesOptions {
   test: Text?,    // only the processes that ran this test
 }
 
+type Seconds = Int where it >= 1
+
+data ConfirmOptions {
+  test: Text,  // the test that fails
+  runner: Text,  // a shell command that runs the tests it's given, and prints their events
+  tries: Tries = 3,  // how many trials it takes to say that an ordering always fails or passes
+  timeout: Seconds = 600,  // when to stop a trial
+  no_ending_fails: Bool,  // count a run with no ending as a failure
+}
+
 Command is cli.Cli
 SuspectsOptions is cli.Cli { test as "--test NAME" }
 
 LivesOptions is cli.Cli {
   build as "--build NAME", worker as "--worker NAME", test as "--test NAME"
+}
+
+ConfirmOptions is cli.Cli {
+  test as "--test NAME", runner as "--runner COMMAND", timeout as "--timeout SECONDS"
 }
 
 const exit_damaged: u8 = 1
@@ -50,10 +69,11 @@ fn load(sources: Logs) -> logs.Loaded {
   loaded
 }
 
-fn chosen_test(history: History, option: Text?) -> TestId? {
-  name = try option
+fn named_test(history: History, name: Str) -> TestId {
   history.find_test(name) else fail Refusal { message: "the logs have no test named {name}" }
 }
+
+fn chosen_test(history: History, option: Text?) -> TestId? { named_test(history, try option) }
 
 fn list_suspects(history: History, options: SuspectsOptions) {
   settings = findings.Settings {
@@ -78,14 +98,50 @@ fn list_lives(history: History, options: LivesOptions) {
   io.with_stdout(add => for at in selected { add(timeline.describe(history, history.lives[at])) })
 }
 
+// Trials are slow, so each result is printed as soon as it's known.
+fn search(history: History, victim: TestId, chosen: [Replay], take bench: Bench) {
+  print(report.alone_text(history, victim, bench.row([])))
+  if not bench.always([], :pass) { return print("no search: it doesn't always pass alone\n") }
+
+  for replay in chosen {
+    conclusion = shrink.conclude(edit bench, replay.earlier)
+    print(report.conclusion_text(history, victim, replay.failure, conclusion))
+  }
+}
+
+fn print(text: Str) { io.with_stdout(add => add(text)) }
+
+fn confirm(history: History, options: ConfirmOptions) {
+  victim = named_test(history, options.test)
+  settings = findings.Settings { no_ending_fails: options.no_ending_fails }
+  chosen = replays.choose(history, victim, settings)
+  if chosen.is_empty() {
+    fail Refusal { message: "{options.test} never failed in the logs" }
+  }
+
+  for test in chosen.flat_map(replay => replay.earlier + [victim]) {
+    if history.name(test).starts_with("-") {
+      fail Refusal { message: "the runner could take the test {history.name(test)} as an option" }
+    }
+  }
+
+  timeout = Duration.from_seconds(options.timeout)
+  with Runner = ShellRunner { command: options.runner, timeout, names: history.names, victim } {
+    search(history, victim, chosen, Bench(options.tries, settings)) catch FirstTrialIsVoid(_) {
+      fail Refusal { message: "the first trial was void, so check --runner" }
+    }
+  }
+}
+
 fn run(command: Command) -> u8 {
   loaded = match command {
-    :suspects(sources, _) | :lives(sources, _) => load(sources)
+    :suspects(sources, _) | :lives(sources, _) | :confirm(sources, _) => load(sources)
   }
 
   match command {
     :suspects(_, options) => list_suspects(loaded.history, options)
     :lives(_, options) => list_lives(loaded.history, options)
+    :confirm(_, options) => confirm(loaded.history, options)
   }
 
   if loaded.damaged_lines > 0 { exit_damaged } else { 0 }

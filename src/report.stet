@@ -2,10 +2,12 @@
 import printf
 import shlex
 import unicode
+import ./bench { Row }
 import ./evidence { Tally }
 import ./findings { Accusation, Finding, Ranking, Settings }
 import ./history { History }
 import ./lives { TestId }
+import ./shrink { Conclusion }
 
 pub fn summary(history: History) -> Text {
   builds = Set.of(history.lives.map(each => each.process.build[..])).size
@@ -115,10 +117,13 @@ fn shell_word(name: Str) -> Text {
 }
 
 // The names are quoted for a shell, so that a line can be pasted after a test runner's command.
+fn shell_words(history: History, tests: [TestId]) -> Text {
+  tests.map(test => shell_word(history.name(test))).join(" ")
+}
+
 fn orderings_text(history: History, finding: Finding) -> Text {
   rows: List<List<Text>> = finding.orderings().map(ordering => {
-    names = ordering.tests.map(test => shell_word(history.name(test)))
-    ["{ordering.purpose.question}", names.join(" ")]
+    ["{ordering.purpose.question}", shell_words(history, ordering.tests)]
   })
 
   "orderings to try, each in a new process:\n" + indented(unicode.format_table(rows, []), 2)
@@ -150,6 +155,37 @@ pub fn describe(history: History, finding: Finding, settings: Settings) -> Text 
     text.add(
       "  shortest failure after suspect {at + 1}: {example_text(history, cause.shortest_failure)}\n"
     )
+  }
+
+  text
+}
+
+fn row_text(row: Row) -> Text {
+  counts = cells(row.ran, row.ran).join(", ")
+  if row.void > 0 { "{counts}, {row.void} void" } else { counts }
+}
+
+pub fn alone_text(history: History, victim: TestId, row: Row) -> Text {
+  "{safe_name(history, victim)} alone: {row_text(row)}\n"
+}
+
+pub fn conclusion_text(
+  history: History,
+  victim: TestId,
+  failure: findings.Example,
+  conclusion: Conclusion,
+) -> Text {
+  var text = "from {example_text(history, failure)}:\n"
+  match conclusion {
+    :not_reproduced(row) => text.add("  not reproduced: {row_text(row)}\n")
+    :reproduced(shrunk) => {
+      verdict = if shrunk.is_confirmed { "confirmed" } else { "not confirmed" }
+      text.add("  {verdict}: {shell_words(history, shrunk.earlier + [victim])}\n")
+      text.add("  in full: {row_text(shrunk.in_full)}\n")
+      for at, test in shrunk.earlier {
+        text.add("  without {safe_name(history, test)}: {row_text(shrunk.without[at])}\n")
+      }
+    }
   }
 
   text

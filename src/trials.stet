@@ -11,7 +11,7 @@ pub type Flaw =
   | several_lives(Int)
   | other_tests(at: Int, started: Text?, asked_for: Text?)
 
-pub fn Flaw.message(self) -> Text {
+fn Flaw.message(self) -> Text {
   match self {
     :not_started(reason) => "the runner couldn't be started: {reason}"
     :damaged(line_number, damage) => "line {line_number} of its output: {damage.message()}"
@@ -23,6 +23,13 @@ pub fn Flaw.message(self) -> Text {
 }
 
 pub type Ending = ran(Outcome) | void(Flaw)
+
+pub fn Ending.label(self) -> Text {
+  match self {
+    :ran(outcome) => outcome.label
+    :void(flaw) => "void: {flaw.message()}"
+  }
+}
 
 // `log` is what a trial's undamaged output shows.
 fn judge(log: History, ordering: [Text]) -> Ending {
