@@ -125,6 +125,14 @@ fn confirm(history: History, options: ConfirmOptions) {
     }
   }
 
+  takes_arguments = shell_runner.takes_arguments(options.runner) catch e {
+    fail Refusal { message: "{e}" }
+  }
+
+  if not takes_arguments {
+    fail Refusal { message: "--runner has to be a shell command that arguments can be added to" }
+  }
+
   timeout = Duration.from_seconds(options.timeout)
   with Runner = ShellRunner { command: options.runner, timeout, names: history.names, victim } {
     search(history, victim, chosen, Bench(options.tries, settings)) catch FirstTrialIsVoid(_) {

@@ -574,6 +574,10 @@ test "a report with every kind of line agrees with the model" with scenarios {
 // "!", or else "hang". That's how v ends after any test whose name begins with p.
 fn fake_shell() -> u8 {
   words = Env.args().map(word => "{word}")
+  if words[1].contains("set -n") {
+    return if words[1].ends_with(")") { 2 } else { 0 }
+  }
+
   effect = words[2].cut(' ').0
   earlier = words[4..words.size - 1]
   mark = if earlier.any(name => name.starts_with("p")) { effect } else { "" }

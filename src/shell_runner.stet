@@ -16,6 +16,23 @@ fn shell_command(command: Str, names: [Text]) -> exec.Command {
   exec.any_program("/bin/sh", words + names.map(name => system.decode_file_name(name)))
 }
 
+// Has the shell read a script without running it. NAME is a syntax error where a command would be.
+fn parses(script: Str) -> Bool {
+  check = exec.any_program("/bin/sh", ["-c", "alias NAME=')'; set -n\n{script}"])
+  exec.run(check).status == :exited(0)
+}
+
+// After `pytest;`, `MODE=fast` or `pytest >`, a name would be run or overwritten, and after a
+// here-document it would be part of that. So the command has to be whole, a word after it mustn't
+// be a command, and the next line has to be read as code again.
+pub fn takes_arguments(command: Str) -> Bool {
+  line = command.trim_end()
+  not line.ends_with("\\")
+    and parses(line)
+    and parses("{line} NAME")
+    and not parses("{line} NAME\n)")
+}
+
 fn run_trial(command: Str, ordering: [Text], timeout: Duration) -> Ending {
   options = exec.Start { input: :discard, error: :inherit, group: :tree(leftover_time) }
 

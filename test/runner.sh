@@ -35,6 +35,28 @@ grep -q '^  confirmed: ' output
 [ "$(grep -c '^  without' output)" = "$(wc -l < needed)" ]
 [ ! -e ran ]
 
+# A command is refused if a name after it would be run, written to or changed.
+mkdir bin
+printf '#!/bin/sh\ntouch ran\n' > bin/v
+chmod +x bin/v
+newline='
+'
+for runner in '' ' ' 'true;' 'true &' 'true &&' 'true |' 'MODE=fast' 'true; 2> log' 'true >' 'true \' \
+  "sh <<END${newline}END() { \\\$1; }${newline}END"; do
+  code=0
+  (PATH="$PWD/bin:$PATH" && confirm --runner "$runner") || code=$?
+  [ "$code" = 2 ]
+  grep -q 'arguments can be added' errors
+  if [ -s output ] || [ -e ran ] || [ -e v ]; then exit 1; fi
+done
+
+# Any other shell code will do, and only runs for the trials.
+echo p | log_failure
+echo p > needed
+confirm --tries 1 --runner "echo >> starts # don't mind${newline}cd . && A=1 '$python' runner.py 2>&1$newline"
+grep -qx '  confirmed: p v' output
+cmp starts trials
+
 # No argument can hold a NUL, so a name with one isn't passed at all.
 printf 'a\000b\n' | log_failure
 confirm
