@@ -638,6 +638,7 @@ test "a trial is stopped after 600 seconds, or as --timeout says" with scenarios
     began = Clock.now()
     ran = run_confirm(["p v?"], "--runner hang --no-ending-fails {option}")
     expect ran.stdout.contains("  confirmed: p v\n  in full: 0 failed, 0 passed, 3 no ending\n")
+    expect ran.stderr.ends_with("trial 6, after 1 test, stopped at the timeout: no ending\n")
     expect timeout * 3 <= Clock.now() - began < timeout * 3 + 1s
   })
 }

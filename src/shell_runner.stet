@@ -33,27 +33,35 @@ pub fn takes_arguments(command: Str) -> Bool {
     and not parses("{line} NAME\n)")
 }
 
-fn run_trial(command: Str, ordering: [Text], timeout: Duration) -> Ending {
+fn run_to_end(command: exec.Command, timeout: Duration, edit output: Output) -> exec.ExitStatus {
   options = exec.Start { input: :discard, error: :inherit, group: :tree(leftover_time) }
 
   // Given time to clean up, a runner could log an ending for the test that hung.
   stop = exec.StopOptions { signal: :kill, grace: 0s }
-  var output = Output()
-  status = exec.run_streaming(
-    shell_command(command, ordering),
+  ran = exec.run_streaming(
+    command,
     options,
     timeout,
     stop: stop,
-    chunk => { output.add(chunk) },
-  ).status catch e {
-    e.result.status
+    chunk => output.add(chunk),
+  ) catch e {
+    e.result
+  }
+
+  ran.status
+}
+
+fn circumstances(tests_before: Size, status: exec.ExitStatus) -> Text {
+  place = if tests_before == 0 {
+    "alone"
+  } else {
+    "after {tests_before.with_noun("test", "tests")}"
   }
 
   match status {
-    :not_runnable => :void(:not_started("a name has a NUL character"))
-    :failed(:too_large) => :void(:not_started("the names are too long for this system"))
-    :failed(reason) => :void(:not_started("{reason}"))
-    else => output.finish(ordering)
+    :timed_out => "{place}, stopped at the timeout"
+    :needs_terminal => "{place}, stopped for using the terminal"
+    else => place
   }
 }
 
@@ -69,16 +77,17 @@ pub data ShellRunner {
 pub ShellRunner is Runner {
   fn run(edit self, earlier: [TestId]) -> Runner.run {
     ordering: List<Text> = (earlier + [@victim]).map(test => @names[test])
-    ending = run_trial(@command, ordering, @timeout)
-
-    @trials += 1
-    after = if earlier.is_empty() {
-      "alone"
-    } else {
-      "after {earlier.size.with_noun("test", "tests")}"
+    var output = Output()
+    status = run_to_end(shell_command(@command, ordering), @timeout, edit output)
+    ending: Ending = match status {
+      :not_runnable => :void(:not_started("a name has a NUL character"))
+      :failed(:too_large) => :void(:not_started("the names are too long for this system"))
+      :failed(reason) => :void(:not_started("{reason}"))
+      else => output.finish(ordering)
     }
 
-    logs.warn("trial {@trials}, {after}: {ending.label()}")
+    @trials += 1
+    logs.warn("trial {@trials}, {circumstances(earlier.size, status)}: {ending.label()}")
     :ok(ending)
   }
 }
