@@ -570,8 +570,8 @@ test "a report with every kind of line agrees with the model" with scenarios {
   })
 }
 
-// Stands for the shell and a runner. The command's first word is a mark from ./examples, such as
-// "!", or else "hang". That's how v ends after any test whose name begins with p.
+// Stands for the shell and a runner. The command is "broken", "verbose", or how v ends after a test
+// whose name begins with p, which is "hang" or a mark from ./examples, such as "!".
 fn fake_shell() -> u8 {
   words = Env.args().map(word => "{word}")
   if words[1].contains("set -n") {
@@ -582,6 +582,7 @@ fn fake_shell() -> u8 {
   earlier = words[4..words.size - 1]
   mark = if earlier.any(name => name.starts_with("p")) { effect } else { "" }
   if effect == "broken" { return io.report(127, "broken: not found") }
+  if effect == "verbose" { io.print_error("running {words[4..].join("")}") }
 
   io.write_stdout(log_of(["{earlier.join(" ")} v{mark.replace("hang", "?")}"])) catch _ { return 1 }
   if mark == "hang" { _ = tasks.sleep(24h) }
@@ -681,5 +682,24 @@ test "confirm refuses if the very first trial is void" with scenarios {
       "ranbefore: trial 1, alone: void: its output shows no test starting",
       "ranbefore: the first trial was void, so check --runner",
     ]
+  })
+}
+
+fn expect_confirm_agrees(steps: [(Source, Step)], no_ending_fails: Bool) {
+  for at, log in model.logs_of(steps) { write_file("model/{at}.log", log) }
+  options = "model --test v {if no_ending_fails { "--no-ending-fails" } else { "" }}"
+  report = run_command("suspects {options}")
+  ran = run_command("confirm {options} --runner verbose --tries 1")
+  tried: List<Text> = ran.stderr.lines().filter_map(line => line.strip_prefix("running "))
+
+  expect model.Confirmation { printed: ran.stdout, tried }
+    == model.confirmation(report.stdout, steps, no_ending_fails)
+  expect ran.exit_code == if tried.is_empty() { 2 } else { report.exit_code }
+  expect ran.stderr.starts_with(report.stderr)
+}
+
+test "confirm replays the failures that a model does" (steps: List<(Source, Step)>) with scenarios {
+  with_tool(() => {
+    for no_ending_fails in [false, true] { expect_confirm_agrees(steps, no_ending_fails) }
   })
 }

@@ -229,14 +229,15 @@ fn has_in_order(earlier: Str, tests: Str) -> Bool {
   earlier.cut(first).1 is some(rest) and has_in_order(rest, tests[1..])
 }
 
+fn ModelRun.place(self) -> Text {
+  fields = @source.process.split(' ').list()
+  "run {@earlier.size + 1} of build {fields[0]}, worker {fields[1]}, pid {fields[2]}"
+}
+
 // `runs` are the failures after the suspect.
 fn expect_shortest(row: Str, runs: [ModelRun]) {
   shortest = runs.map(run => run.earlier.size).min()
-  expect runs.any(run => {
-    fields = run.source.process.split(' ').list()
-    place = "build {fields[0]}, worker {fields[1]}, pid {fields[2]}"
-    run.earlier.size == shortest and row.ends_with(": run {run.earlier.size + 1} of {place}")
-  })
+  expect runs.any(run => run.earlier.size == shortest and row.ends_with(": {run.place()}"))
 }
 
 // `report` is what `suspects --test v` printed for the steps' logs.
@@ -289,4 +290,40 @@ pub fn expect_report(report: Str, steps: [(Source, Step)], no_ending_fails: Bool
   if runs.all(run => not run.earlier.contains("v")) {
     expect (suspects != "") == ["a", "b", "c"].any(name => is_linked(runs, name, failures))
   }
+}
+
+// Returns the failures that `confirm` starts from, given the suspects' names in order.
+fn failures_to_replay(lines: [Line], suspects: [Str], endings: [Str]) -> List<ModelRun> {
+  failures = model_runs(lines)
+    .filter(run => endings.has(run.ending))
+    .sorted_by(run => (run.earlier.size, run.source.log, own_lines(lines, run.source)[0].number))
+  if suspects.is_empty() { return failures.first_items(1) }
+
+  List.filled_by(suspects.size, at => {
+    failures.first_where(run => {
+      run.is_after(suspects[at]) and suspects[..at].all(above => run.is_without(above))
+    }) else panic("each suspect has a failure of its own")
+  })
+}
+
+// What `confirm --test v --tries 1` prints if every trial passes, and the orderings that it tries.
+pub data Confirmation { printed: Text = "", tried: List<Text> = [] }
+
+// `report` is what `suspects --test v` printed, which `expect_report` checks.
+pub fn confirmation(report: Str, steps: [(Source, Step)], no_ending_fails: Bool) -> Confirmation {
+  suspects =
+    report.lines().filter(row => row.starts_with("  suspect")).map(row => row.last_bytes(1))
+  endings: List<Str> = if no_ending_fails { ["fail", ""] } else { ["fail"] }
+  failures = failures_to_replay(all_lines(steps), suspects, endings)
+  if failures.is_empty() { return Confirmation {} }
+
+  var expected = Confirmation { printed: "v alone: 0 failed, 1 passed\n", tried: ["v"] }
+  for run in failures {
+    expected.printed.add("from {run.place()}:\n  not reproduced: 0 failed, 1 passed\n")
+    var ordering = ""
+    for name in "{run.earlier}v".chars { ordering = ordering.replace("{name}", "") + "{name}" }
+    expected.tried.push_unique(ordering)
+  }
+
+  expected
 }
