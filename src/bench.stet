@@ -22,16 +22,66 @@ pub type Bench {
   pub readonly settings: Settings,
   endings: Map<List<TestId>, List<Ending>> = Map(),
 }
+  claim every _, endings in @endings { endings.size <= @tries }
 
 pub fn Bench.new(tries: Tries, settings: Settings) -> Bench { Bench { tries, settings } }
 
-fn Bench.endings_of(self, earlier: [TestId]) -> [Ending] {
+pub fn Bench.endings_of(self, earlier: [TestId]) -> [Ending] {
   from self
 
   @endings.get(earlier) else []
 }
 
+// No trial has been forgotten or changed, and an ordering that had all of its tries got no more.
+pub spec fn Bench.extends(self, before: Bench) -> Bool {
+  @tries == before.tries and @settings == before.settings and every earlier: List<TestId> {
+    had = before.endings_of(earlier)
+    had.is_prefix_of(@endings_of(earlier)) and (had.size < @tries or had == @endings_of(earlier))
+  }
+}
+
+spec fn Bench.is_failure(self, ending: Ending) -> Bool {
+  ending is :ran(:failed) or (ending is :ran(:no_ending) and @settings.no_ending_fails)
+}
+
+pub spec fn Bench.always_failed(self, earlier: [TestId]) -> Bool {
+  @endings_of(earlier).size == @tries
+    and every ending in @endings_of(earlier) { @is_failure(ending) }
+}
+
+pub spec fn Bench.once_did_not_fail(self, earlier: [TestId]) -> Bool {
+  any ending in @endings_of(earlier) { not @is_failure(ending) }
+}
+
+pub spec fn Bench.always_passed(self, earlier: [TestId]) -> Bool {
+  @endings_of(earlier).size == @tries
+    and every ending in @endings_of(earlier) { ending is :ran(:passed) }
+}
+
+// The ordering has had all of its tries, and the row counts each of them once.
+pub spec fn Bench.has_row(self, earlier: [TestId], row: Row) -> Bool {
+  endings = @endings_of(earlier)
+  endings.size == @tries
+    and row.ran.failed == endings.count(ending => ending is :ran(:failed))
+    and row.ran.passed == endings.count(ending => ending is :ran(:passed))
+    and row.ran.no_ending == endings.count(ending => ending is :ran(:no_ending))
+    and row.ran.skipped == endings.count(ending => ending is :ran(:skipped))
+    and row.void == endings.count(ending => ending is :void(_))
+}
+
 fn Bench.try_once(edit self, earlier: [TestId]) {
+  proved require @endings_of(earlier).size < @tries
+  claim @extends(old self) and Runner.run.calls.size == 1
+  claim every other: List<TestId> {
+    other == earlier or @endings_of(other) == (old self).endings_of(other)
+  }
+
+  claim if succeeds {
+    any Runner.run(tried) returned :ok(ended) {
+      tried == earlier and @endings_of(earlier) == (old self).endings_of(earlier) + [ended]
+    }
+  }
+
   :ok(ending) = Runner.run(earlier) else panic("nothing interrupts a trial")
   if @endings.is_empty() and ending is :void(_) { fail FirstTrialIsVoid {} }
   @endings.get_or_insert(earlier, []).push(ending)
@@ -43,7 +93,17 @@ fn Bench.shows(self, ending: Ending, verdict: Verdict) -> Bool {
 
 // Whether the ordering always fails, or always passes. It stops at the first trial that doesn't.
 pub fn Bench.always(edit self, earlier: [TestId], verdict: Verdict) -> Bool {
+  claim @extends(old self)
+  claim if succeeds and verdict == :failure {
+    if result { @always_failed(earlier) } else { @once_did_not_fail(earlier) }
+  }
+
+  claim if succeeds and verdict == :pass { result == @always_passed(earlier) }
+
   for done in 0..@tries {
+    invariant @extends(old self) and done <= @endings_of(earlier).size
+    invariant every at in 0..done { @shows(@endings_of(earlier)[at], verdict) }
+
     if @endings_of(earlier).size == done { @try_once(earlier) }
     if not @shows(@endings_of(earlier)[done], verdict) { return false }
   }
@@ -53,6 +113,9 @@ pub fn Bench.always(edit self, earlier: [TestId], verdict: Verdict) -> Bool {
 
 // Gives the ordering the rest of its tries, and counts them all.
 pub fn Bench.row(edit self, earlier: [TestId]) -> Row {
+  claim @extends(old self)
+  claim if succeeds { @has_row(earlier, result) }
+
   while @endings_of(earlier).size < @tries { @try_once(earlier) }
 
   endings = @endings_of(earlier)

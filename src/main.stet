@@ -54,6 +54,9 @@ ConfirmOptions is cli.Cli {
   test as "--test NAME", runner as "--runner COMMAND", timeout as "--timeout SECONDS"
 }
 
+// Every trial is recorded.
+claim never uses Runner except [bench.Bench.try_once]
+
 const exit_damaged: u8 = 1
 const exit_refused: u8 = 2
 const exit_output_lost: u8 = 3
@@ -100,6 +103,8 @@ fn list_lives(history: History, options: LivesOptions) {
 
 // Trials are slow, so each result is printed as soon as it's known.
 fn search(history: History, victim: TestId, chosen: [Replay], take bench: Bench) {
+  claim before shrink.conclude(tried, _) { tried.always_passed([]) }
+
   print(report.alone_text(history, victim, bench.row([])))
   if not bench.always([], :pass) { return print("no search: it doesn't always pass alone\n") }
 
@@ -142,6 +147,9 @@ fn confirm(history: History, options: ConfirmOptions) {
 }
 
 fn run(command: Command) -> u8 {
+  claim never uses programs except [confirm]
+  claim if command is not :confirm(_, _) { confirm never called }
+
   loaded = match command {
     :suspects(sources, _) | :lives(sources, _) | :confirm(sources, _) => load(sources)
   }

@@ -13,10 +13,19 @@ fn leave_out(tests: [TestId], from: Size, to: Size) -> List<TestId> { tests[..fr
 // Returns how many of the first `open` tests to keep, with all that follow those. It halves the
 // range, so the ordering always fails with that many, and doesn't with one fewer.
 fn prefix_needed(edit bench: Bench, failing: [TestId], open: Size) -> Size {
+  proved require 0 < open <= failing.size and bench.always_failed(failing)
+  claim bench.extends(old bench)
+  claim if succeeds {
+    result <= open and bench.always_failed(failing[..result] + failing[open..])
+  }
+
   if bench.always(leave_out(failing, 0, open), :failure) { return 0 }
 
   var too_few: Size = 0, enough: Size = open
   while enough - too_few > 1 {
+    invariant bench.extends(old bench) and enough <= open
+    invariant bench.always_failed(failing[..enough] + failing[open..])
+
     middle = (too_few + enough) / 2
     if bench.always(leave_out(failing, middle, open), :failure) {
       enough = middle
@@ -30,8 +39,14 @@ fn prefix_needed(edit bench: Bench, failing: [TestId], open: Size) -> Size {
 
 // Finds the last test that the failure needs, then the last before that, and so on.
 fn bisect(edit bench: Bench, failing: [TestId]) -> List<TestId> {
+  proved require bench.always_failed(failing)
+  claim bench.extends(old bench)
+  claim if succeeds { bench.always_failed(result) }
+
   var kept = copy failing, open: Int = failing.size
   while open > 0 {
+    invariant bench.extends(old bench) and bench.always_failed(kept) and open <= kept.size
+
     needed = prefix_needed(edit bench, kept, open)
     kept = leave_out(kept, needed, open)
     open = needed - 1
@@ -40,9 +55,25 @@ fn bisect(edit bench: Bench, failing: [TestId]) -> List<TestId> {
   kept
 }
 
+spec fn all_but(tests: [TestId], at: Int) -> [TestId] { tests[..at] + tests[at + 1..] }
+
+spec fn has_no_spare(bench: Bench, tests: [TestId]) -> Bool {
+  every at in 0..tests.size { bench.once_did_not_fail(all_but(tests, at)) }
+}
+
 // Returns the position of a test that the ordering always fails without.
 fn find_spare(edit bench: Bench, failing: [TestId]) -> Size? {
+  claim bench.extends(old bench)
+  claim if succeeds and result is some(at) {
+    at < failing.size and bench.always_failed(all_but(failing, at))
+  }
+
+  claim if succeeds and result is none { has_no_spare(bench, failing) }
+
   for at in 0..failing.size {
+    invariant bench.extends(old bench)
+    invariant every done in 0..at { bench.once_did_not_fail(all_but(failing, done)) }
+
     if bench.always(leave_out(failing, at, at + 1), :failure) { return at }
   }
 
@@ -50,19 +81,54 @@ fn find_spare(edit bench: Bench, failing: [TestId]) -> Size? {
 }
 
 fn shrink(edit bench: Bench, failing: [TestId]) -> List<TestId> {
+  proved require bench.always_failed(failing)
+  claim bench.extends(old bench)
+  claim if succeeds { bench.always_failed(result) and has_no_spare(bench, result) }
+
   // A test may only have been needed to undo a cleaner, which was left out later.
   var kept = bisect(edit bench, failing)
-  while find_spare(edit bench, kept) is some(at) { kept = leave_out(kept, at, at + 1) }
+  while find_spare(edit bench, kept) is some(at) {
+    invariant bench.extends(old bench) and bench.always_failed(kept)
+
+    kept = leave_out(kept, at, at + 1)
+  }
+
   kept
 }
 
 pub fn conclude(edit bench: Bench, earlier: [TestId]) -> Conclusion {
+  claim bench.extends(old bench)
+  claim if succeeds and result is :not_reproduced(row) {
+    bench.has_row(earlier, row) and not bench.always_failed(earlier)
+  }
+
+  claim if succeeds and result is :reproduced(shrunk) {
+    bench.always_failed(shrunk.earlier)
+      and shrunk.is_confirmed
+        == every at in 0..shrunk.earlier.size { bench.always_passed(all_but(shrunk.earlier, at)) }
+  }
+
+  claim if succeeds and result is :reproduced(shrunk) {
+    bench.has_row(shrunk.earlier, shrunk.in_full)
+      and shrunk.without.size == shrunk.earlier.size
+      and every at, row in shrunk.without {
+        shorter = all_but(shrunk.earlier, at)
+        bench.has_row(shorter, row) and not bench.always_failed(shorter)
+      }
+  }
+
   if not bench.always(earlier, :failure) { return :not_reproduced(bench.row(earlier)) }
 
   kept = shrink(edit bench, earlier)
   in_full = bench.row(kept)
   var without = List<Row>()
-  for at in 0..kept.size { without.push(bench.row(leave_out(kept, at, at + 1))) }
+  spec before = bench
+  for at in 0..kept.size {
+    invariant bench.extends(before) and without.size == at
+    invariant every done, row in without { bench.has_row(all_but(kept, done), row) }
+
+    without.push(bench.row(leave_out(kept, at, at + 1)))
+  }
 
   is_confirmed = without.all(row => row.ran.passed == bench.tries)
   :reproduced(Shrunk { earlier: kept, is_confirmed, in_full, without })

@@ -33,6 +33,14 @@ pub fn Ending.label(self) -> Text {
 
 // `log` is what a trial's undamaged output shows.
 fn judge(log: History, ordering: [Text]) -> Ending {
+  require ordering.size > 0
+  spec with_tests = log.lives.filter(each => each.life.runs.size > 0)
+  claim (result is :ran(_))
+    == (with_tests.size == 1
+      and with_tests[0].life.runs.size == ordering.size
+      and every at, run in with_tests[0].life.runs { log.names[run.test] == ordering[at] })
+  claim if result is :ran(outcome) { with_tests[0].life.runs.last()?.outcome == outcome }
+
   busy = log.lives.filter(each => each.life.runs.size > 0)
   if busy.is_empty() { return :void(:no_tests) }
   if busy.size > 1 { return :void(:several_lives(busy.size)) }
