@@ -103,7 +103,16 @@ fn list_lives(history: History, options: LivesOptions) {
 
 // Trials are slow, so each result is printed as soon as it's known.
 fn search(history: History, victim: TestId, chosen: [Replay], take bench: Bench) {
+  proved require every replay in chosen {
+    replays.led_to(replay.earlier, replay.failure, history, victim, bench.settings)
+  }
+
   claim before shrink.conclude(tried, _) { tried.always_passed([]) }
+  claim before report.conclusion_text(_, _, failure, found) {
+    if found is :reproduced(shrunk) {
+      replays.led_to(shrunk.earlier, failure, history, victim, (old bench).settings)
+    }
+  }
 
   print(report.alone_text(history, victim, bench.row([])))
   if not bench.always([], :pass) { return print("no search: it doesn't always pass alone\n") }

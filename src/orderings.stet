@@ -22,6 +22,32 @@ pub spec fn ran_in_order(tests: [TestId], runs: [Run]) -> Bool {
   }
 }
 
+// Wherever all of `tests` ran in order, `part` did too.
+pub spec fn is_part_of(part: [TestId], tests: [TestId]) -> Bool {
+  every runs: List<Run> {
+    if ran_in_order(tests, runs) { ran_in_order(part, runs) }
+  }
+}
+
+pub proof fn leaving_out_keeps_order(tests: [TestId], from: Int, to: Int, runs: [Run]) {
+  require 0 <= from <= to <= tests.size
+  claim if ran_in_order(tests, runs) { ran_in_order(tests[..from] + tests[to..], runs) }
+
+  if from == to { return }
+  spec rest = tests[..tests.size - 1]
+  spec kept = rest[..from] + rest[min(to, rest.size)..]
+  prove every at in 0..runs.size {
+    if ran_in_order(rest, runs[..at]) {
+      ran_in_order(kept, runs[..at]) and ran_in_order(kept, runs)
+    }
+  } by {
+    leaving_out_keeps_order(rest, from, min(to, rest.size), runs[..at])
+  }
+
+  prove tests[..from] + tests[to..]
+    == if to == tests.size { kept } else { kept + [tests[rest.size]] }
+}
+
 // The ordering is part of what the trial's process really ran, and ends with the trial's own run.
 pub spec fn Ordering.replays(self, trial: Trial, victim: TestId) -> Bool {
   @tests.last() == victim and ran_in_order(@tests[..@tests.size - 1], trial.earlier)

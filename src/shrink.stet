@@ -1,6 +1,7 @@
 // Finds which of the tests before a failure it needs, by trying it with fewer and fewer of them.
 import ./bench { Bench, Row }
-import ./lives { TestId }
+import ./lives { Run, TestId }
+import ./orderings { is_part_of, ran_in_order }
 
 // An ordering that always fails, but wouldn't with one more left out. `without` has a row for each
 // of the earlier tests.
@@ -8,7 +9,18 @@ pub data Shrunk { earlier: List<TestId>, is_confirmed: Bool, in_full: Row, witho
 
 pub type Conclusion = not_reproduced(Row) | reproduced(Shrunk)
 
-fn leave_out(tests: [TestId], from: Size, to: Size) -> List<TestId> { tests[..from] + tests[to..] }
+fn leave_out(tests: [TestId], from: Size, to: Size) -> List<TestId> {
+  require from <= to <= tests.size
+  claim result == tests[..from] + tests[to..] and is_part_of(result, tests)
+
+  prove every runs: List<Run> {
+    if ran_in_order(tests, runs) { ran_in_order(tests[..from] + tests[to..], runs) }
+  } by {
+    orderings.leaving_out_keeps_order(tests, from, to, runs)
+  }
+
+  tests[..from] + tests[to..]
+}
 
 // Returns how many of the first `open` tests to keep, with all that follow those. It halves the
 // range, so the ordering always fails with that many, and doesn't with one fewer.
@@ -41,11 +53,12 @@ fn prefix_needed(edit bench: Bench, failing: [TestId], open: Size) -> Size {
 fn bisect(edit bench: Bench, failing: [TestId]) -> List<TestId> {
   proved require bench.always_failed(failing)
   claim bench.extends(old bench)
-  claim if succeeds { bench.always_failed(result) }
+  claim if succeeds { bench.always_failed(result) and is_part_of(result, failing) }
 
   var kept = copy failing, open: Int = failing.size
   while open > 0 {
     invariant bench.extends(old bench) and bench.always_failed(kept) and open <= kept.size
+    invariant is_part_of(kept, failing)
 
     needed = prefix_needed(edit bench, kept, open)
     kept = leave_out(kept, needed, open)
@@ -83,12 +96,14 @@ fn find_spare(edit bench: Bench, failing: [TestId]) -> Size? {
 fn shrink(edit bench: Bench, failing: [TestId]) -> List<TestId> {
   proved require bench.always_failed(failing)
   claim bench.extends(old bench)
-  claim if succeeds { bench.always_failed(result) and has_no_spare(bench, result) }
+  claim if succeeds {
+    bench.always_failed(result) and has_no_spare(bench, result) and is_part_of(result, failing)
+  }
 
   // A test may only have been needed to undo a cleaner, which was left out later.
   var kept = bisect(edit bench, failing)
   while find_spare(edit bench, kept) is some(at) {
-    invariant bench.extends(old bench) and bench.always_failed(kept)
+    invariant bench.extends(old bench) and bench.always_failed(kept) and is_part_of(kept, failing)
 
     kept = leave_out(kept, at, at + 1)
   }
@@ -102,6 +117,7 @@ pub fn conclude(edit bench: Bench, earlier: [TestId]) -> Conclusion {
     bench.has_row(earlier, row) and not bench.always_failed(earlier)
   }
 
+  claim if succeeds and result is :reproduced(shrunk) { is_part_of(shrunk.earlier, earlier) }
   claim if succeeds and result is :reproduced(shrunk) {
     bench.always_failed(shrunk.earlier)
       and shrunk.is_confirmed
