@@ -43,9 +43,6 @@ pub proof fn leaving_out_keeps_order(tests: [TestId], from: Int, to: Int, runs: 
   } by {
     leaving_out_keeps_order(rest, from, min(to, rest.size), runs[..at])
   }
-
-  prove tests[..from] + tests[to..]
-    == if to == tests.size { kept } else { kept + [tests[rest.size]] }
 }
 
 // The ordering is part of what the trial's process really ran, and ends with the trial's own run.

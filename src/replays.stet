@@ -31,8 +31,6 @@ fn others_in(runs: [Run], victim: TestId) -> List<TestId> {
 
   var others = List<TestId>()
   for at, run in runs {
-    invariant ran_in_order(others, runs[..at])
-
     if run.test != victim and last_run[run.test] == at { others.push(run.test) }
   }
 

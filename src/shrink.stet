@@ -36,6 +36,8 @@ fn prefix_needed(edit bench: Bench, failing: [TestId], open: Size) -> Size {
   var too_few: Size = 0, enough: Size = open
   while enough - too_few > 1 {
     invariant bench.extends(old bench) and enough <= open
+
+    // Only an ordering that was tried is kept, so nothing assumes that more tests fail more often.
     invariant bench.always_failed(failing[..enough] + failing[open..])
 
     middle = (too_few + enough) / 2
@@ -57,9 +59,6 @@ fn bisect(edit bench: Bench, failing: [TestId]) -> List<TestId> {
 
   var kept = copy failing, open: Int = failing.size
   while open > 0 {
-    invariant bench.extends(old bench) and bench.always_failed(kept) and open <= kept.size
-    invariant is_part_of(kept, failing)
-
     needed = prefix_needed(edit bench, kept, open)
     kept = leave_out(kept, needed, open)
     open = needed - 1
@@ -84,7 +83,6 @@ fn find_spare(edit bench: Bench, failing: [TestId]) -> Size? {
   claim if succeeds and result is none { has_no_spare(bench, failing) }
 
   for at in 0..failing.size {
-    invariant bench.extends(old bench)
     invariant every done in 0..at { bench.once_did_not_fail(all_but(failing, done)) }
 
     if bench.always(leave_out(failing, at, at + 1), :failure) { return at }
@@ -102,11 +100,7 @@ fn shrink(edit bench: Bench, failing: [TestId]) -> List<TestId> {
 
   // A test may only have been needed to undo a cleaner, which was left out later.
   var kept = bisect(edit bench, failing)
-  while find_spare(edit bench, kept) is some(at) {
-    invariant bench.extends(old bench) and bench.always_failed(kept) and is_part_of(kept, failing)
-
-    kept = leave_out(kept, at, at + 1)
-  }
+  while find_spare(edit bench, kept) is some(at) { kept = leave_out(kept, at, at + 1) }
 
   kept
 }
