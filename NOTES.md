@@ -1,7 +1,12 @@
 # Notes
 
 ## Open questions
-None.
+- **When does a trial end, if the runner exits but leaves a process running?** For now that process
+  gets a second to finish writing, and is then killed. Waiting for it would make each trial of a test
+  that leaks a server take the whole timeout. But a runner has to wait for its own worker.
+- **Should a runner that begins with `$` be refused?** If it expands to nothing, the shell takes NAME
+  as a program to run, which is a gap in rule 12. That first trial is then void, unless such a program
+  logs itself as a test, so no name from the logs follows. It's allowed, so that `$PYTEST` works.
 
 ## Rules that must always hold
 1. A test is only accused if it ran before a failure in the same worker process, with no restart
@@ -82,3 +87,9 @@ None.
   both needed at most 100.
 - `confirm` refuses if the test never failed, if the very first trial is void, or if a name in any of
   the chosen failures' orderings begins with `-`. The names are checked before anything is run.
+- It also refuses a runner that isn't a whole shell command, or after which a name wouldn't be an
+  argument, as with `pytest;`, `MODE=fast` or a here-document. Blank space at its end is dropped.
+- A trial is void if the system can't pass its names, because one has a NUL or they're too long.
+- `--timeout` is a whole number, at least 1. The runner is killed with no warning, so it can't log an
+  ending for the test that hung. It's also killed if it reads from the terminal.
+- The runner gets this program's folder and variables, apart from those that begin with `STET_`.

@@ -3,7 +3,7 @@
 Some tests fail only when another test ran before them in the same process. `ranbefore` reads the
 interleaved logs of many builds, rebuilds what each worker process ran, and ranks the earlier tests
 that seem to make later ones fail. It also finds the tests that clean up after them, and proposes
-short orderings to try.
+short orderings to try. Given a way to run the tests, it confirms which ones a failure needs.
 
 ## Try it
 example/ has a small Python suite with two such faults, and a script that runs 100 builds of it.
@@ -36,7 +36,17 @@ Then look at that failure, or at every test that went wrong, with crashes taken 
     out/ranbefore lives ci.log --build 30 --worker w0
     out/ranbefore suspects ci.log --no-ending-fails
 
-Both commands take any number of files and folders, or `-` for standard input, and have `--help`.
+To settle a suspicion, have it run the tests:
+
+    out/ranbefore confirm ci.log --test test_receipt --runner 'python3 example/worker.py try w0'
+
+    test_receipt alone: 0 failed, 3 passed
+    from run 2 of build 30, worker w0, pid 4074:
+      confirmed: test_euro_prices test_receipt
+      in full: 3 failed, 0 passed
+      without test_euro_prices: 0 failed, 3 passed
+
+The commands take any number of files and folders, or `-` for standard input, and have `--help`.
 The exit code is 0 for a report, 1 for a report from logs with damaged lines (which are named on
 standard error), 2 if there was nothing usable to report on, and 3 if the output was lost.
 
@@ -76,7 +86,7 @@ The format has no checksum, so there are two limits:
   suspect** leaves them out too.
 - **Strong evidence** means that luck would give so clear a link less than 1% of the time, allowing
   for the number of tests compared for that one failing test. Weak evidence is only a guess: a test that fails at random
-  usually gets one. Even a strong link isn't proof, so try the orderings.
+  usually gets one. Even a strong link isn't proof, so try `confirm`.
 - **Numbered suspects** explain different failures. **Or else** marks a test that the logs can hardly
   tell from the one above it, such as a neighbor in the same file.
 - **Or only with help?** has all the tests that ran before each of those failures, in case it takes
@@ -85,6 +95,33 @@ The format has no checksum, so there are two limits:
 On four cores, 1,000 builds of 5,000 tests on 8 workers (390 MB of logs) take 1.5 s and 160 MB. The
 time grows with the number of tests that ever failed. If all 5,000 did, it's 6 s, and if all of
 100,000 did, in 20 builds, it's two or three minutes.
+
+## Confirming a suspect
+    ranbefore confirm LOG... --test NAME --runner COMMAND
+
+A **trial** has `/bin/sh` run `COMMAND "$@"`, with an ordering's names as the arguments and no input.
+COMMAND should run those tests in one process, and write their events on standard output. Its standard
+error is passed on, along with a line for each trial, and its exit code is ignored. After `--timeout`
+seconds (600) it's killed with all that it started, and what it wrote stands.
+
+A trial ends as its last test did. But it's **void**, and neither a pass nor a failure, unless no line
+is damaged, only one life started tests, and those were exactly the ordering. An ordering **always**
+fails, or passes, if it does so in all of `--tries` trials (3). `--no-ending-fails` applies here too.
+
+NAME has to always pass alone, or there's no search. Then each numbered suspect's shortest failure
+that's without the suspects above it is replayed, or the shortest of all if there's no suspect.
+- **Not reproduced:** NAME doesn't always fail after the tests that ran before that failure.
+- **Confirmed:** it always fails after the tests shown, and always passes with any one left out.
+- **Not confirmed:** it always fails after them, but with some one left out it neither always fails
+  nor always passes.
+
+With three tries, a search takes at most 50 trials for one polluter among 1,000 earlier tests, and 100
+for two that are both needed. `confirm` exits with 2 if NAME never failed, if a name to be passed
+begins with `-`, if arguments can't follow COMMAND (as in `pytest;`), or if the very first trial is
+void. What the trials show doesn't otherwise change the exit code.
+
+Names are never put in the shell's script. But they'll be run if COMMAND itself runs its arguments, as
+`eval` does, or turns out to be nothing, as an unset `$RUNNER` does.
 
 ## What's proved, and what's tested
 Proved, from the events that were read from each line to the lives:
@@ -120,7 +157,20 @@ Proved, from the lives to the findings that `suspects` prints:
 - An ordering has at most 8 tests. Apart from "passes alone?", they ran in that order in one life,
   perhaps with others between, and the last one ended there as the ordering predicts.
 
+Proved of `confirm`, from the lives and from how each trial ended:
+- There's no search unless every trial of the test alone passed.
+- A shrunk ordering failed in every trial, and doesn't always fail with any one earlier test left out.
+  It's confirmed just when every trial with one left out passed. A void trial is neither.
+- Its tests ran in that order in one life, perhaps with others between, ending in the failure named.
+- No ordering gets more than `--tries` trials, and a row counts exactly that many, each as it ended.
+- Undamaged output is void unless just one life started tests, and those were exactly the ordering.
+  Otherwise the trial ends as its last run did.
+- The other commands start no program.
+
 Only tested:
+- For `confirm`: that names reach the runner unchanged and aren't run, that it's stopped in time, that
+  a damaged line makes a trial void, that the right failures are replayed with all their earlier tests,
+  how many trials a search takes, and the refusals.
 - Reading the files, and finding and parsing the events in a line. The proofs take on trust what the
   parser says of a line, and can't see a restart that left no trace in the log (see "The log").
 - The statistics, the ranking and its ties, that the ranking leaves out the runs that are "not known",
@@ -133,3 +183,4 @@ without `--no-ending-fails`. They compare its counts, orderings, shortest failur
 separate model. They also check the ranking against whole-number arithmetic, look for planted faults
 in a million runs, tear a line and stop a log at every byte, time processes that repeat one test half
 a million times or are cut 100,000 times, and run the orderings that are proposed for example/.
+`confirm` is checked against that model too, and is run with erratic fake runners and real ones.

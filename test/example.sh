@@ -23,6 +23,15 @@ while IFS='?' read -r question tests; do
   esac
 done < orderings
 
+"$PROGRAM" confirm ci.log --test test_receipt --runner "python3 '$example/worker.py' try w0" > found
+diff - found <<END
+test_receipt alone: 0 failed, 3 passed
+from $(sed -n '$s/  shortest failure after suspect 1: //p' report):
+  confirmed: test_euro_prices test_receipt
+  in full: 3 failed, 0 passed
+  without test_euro_prices: 0 failed, 3 passed
+END
+
 # A link in a folder of logs is reported, and not followed.
 mkdir logs
 mv ci.log logs
