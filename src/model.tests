@@ -294,9 +294,10 @@ pub fn expect_report(report: Str, steps: [(Source, Step)], no_ending_fails: Bool
 
 // Returns the failures that `confirm` starts from, given the suspects' names in order.
 fn failures_to_replay(lines: [Line], suspects: [Str], endings: [Str]) -> List<ModelRun> {
+  first_lines = Source.all.map(source => own_lines(lines, source).first()?.number else 0)
   failures = model_runs(lines)
     .filter(run => endings.has(run.ending))
-    .sorted_by(run => (run.earlier.size, run.source.log, own_lines(lines, run.source)[0].number))
+    .sorted_by(run => (run.earlier.size, run.source.log, first_lines[Int(run.source)]))
   if suspects.is_empty() { return failures.first_items(1) }
 
   List.filled_by(suspects.size, at => {
