@@ -1,12 +1,7 @@
 # Notes
 
 ## Open questions
-- **When does a trial end, if the runner exits but leaves a process running?** For now that process
-  gets a second to finish writing, and is then killed. Waiting for it would make each trial of a test
-  that leaks a server take the whole timeout. But a runner has to wait for its own worker.
-- **Should a runner that begins with `$` be refused?** If it expands to nothing, the shell takes NAME
-  as a program to run, which is a gap in rule 12. That first trial is then void, unless such a program
-  logs itself as a test, so no name from the logs follows. It's allowed, so that `$PYTEST` works.
+None.
 
 ## Rules that must always hold
 1. A test is only accused if it ran before a failure in the same worker process, with no restart
@@ -24,7 +19,9 @@
 10. An ordering is confirmed only if every trial of it failed, and every trial with one earlier test
     left out passed. A void trial is neither.
 11. A confirmed ordering's tests ran in that order in one life, ending in a failure.
-12. A name reaches the runner unchanged, and is never run as shell code.
+12. A name reaches the runner unchanged, and is never run as shell code. What the runner then does
+    with its arguments is the limit that README.md gives.
+13. With `--merge-params`, each run of each variant is counted once, under its short name.
 
 ## Other rules
 - The log's format stays as README.md gives it, with no checksum or new field. Damage that reads as a
@@ -71,9 +68,18 @@
 - The report lists tests with a strong suspect first, then those with a weak one, then the rest, and
   within each by their number of failures.
 
+### Merging variants
+- With `suspects --merge-params`, every test goes by its short name, as README.md defines it, and so
+  does the name given to `--test`. Only spaces are dropped before the `[`, and not tabs.
+- Lives are still rebuilt from whole names, so that rule 2 holds: one variant's ending never ends
+  another's run. The lives, their cuts and the warnings are the same as without the option.
+- The other rules then apply to short names. So a streak can span variants, and a cut that hides any
+  variant hides the test, until one of them runs again.
+
 ### Confirming
 - Only `confirm` runs anything. A trial runs the runner with an ordering's names as arguments. At the
   timeout it's killed with all that it started, and what it wrote stands. Its exit code is ignored.
+- If the runner exits but leaves a process running, that gets one second and is then killed.
 - A trial's output is a log of its own. It's void unless no line is damaged, only one life started
   tests, and those were exactly the ordering. Otherwise it ends as its last run did.
 - An ordering always fails, or passes, if it does so in all of `--tries` trials. No ordering gets more,
@@ -89,6 +95,7 @@
   the chosen failures' orderings begins with `-`. The names are checked before anything is run.
 - It also refuses a runner that isn't a whole shell command, or after which a name wouldn't be an
   argument, as with `pytest;`, `MODE=fast` or a here-document. Blank space at its end is dropped.
+- A runner may begin with `$`, as `$PYTEST` does, even though it could expand to nothing.
 - A trial is void if the system can't pass its names, because one has a NUL or they're too long.
 - `--timeout` is a whole number, at least 1. The runner is killed with no warning, so it can't log an
   ending for the test that hung. It's also killed if it reads from the terminal.
