@@ -129,3 +129,21 @@ pub fn cut_before(events: [Event<TestId>], at: Size, previous: read Life?) -> Cu
   if start == at { return none }
   Cut { stretch: Frozen.of(read_stretch(events, start)), at, number: 1 }
 }
+
+// `new_ids` is indexed by TestId. Tests that get the same ID were first named when any of them was.
+fn Stretch.renamed(self, new_ids: [TestId]) -> Stretch {
+  var first_named = @first_named.map(((test, at)) => (new_ids[test], at)).sorted()
+  first_named.dedup_by(((test, _)) => test)
+  Stretch { first_named }
+}
+
+// `previous` is the cut of the life before, already renamed, so that a stretch is only renamed once
+// and its cuts still share it.
+pub fn Cut.renamed(self, new_ids: [TestId], previous: read Cut?) -> Cut {
+  if @number == 1 {
+    return Cut { ..self, stretch: Frozen.of(@stretch.renamed(new_ids)) }
+  }
+
+  earlier = previous else panic("a stretch's lives are neighbors")
+  Cut { ..self, stretch: earlier.stretch }
+}
