@@ -10,6 +10,7 @@ import ./report
 import ./shell_runner { ShellRunner }
 import ./shrink
 import ./timeline
+import ./variants
 
 // Finds earlier tests that seem to make later ones fail. Each LOG is a file, a folder of them, or -
 // for standard input. It reads the lines that have `@ranbefore BUILD WORKER PID EVENT`, where EVENT
@@ -25,6 +26,7 @@ data SuspectsOptions {
   test: Text?,             // only the suspects for this test
   alternatives: Size = 2,  // how many tests with much the same evidence to list beside the best
   no_ending_fails: Bool,   // count a run with no ending as a failure
+  merge_params: Bool,      // treat a test's variants, such as t[1] and t[2], as one test
 }
 
 data LivesOptions {
@@ -78,7 +80,12 @@ fn named_test(history: History, name: Str) -> TestId {
 
 fn chosen_test(history: History, option: Text?) -> TestId? { named_test(history, try option) }
 
-fn list_suspects(history: History, options: SuspectsOptions) {
+fn list_suspects(take history: History, take options: SuspectsOptions) {
+  if options.merge_params {
+    history = variants.merge(history)
+    options.test = options.test.map(name => "{variants.short_name(name)}")
+  }
+
   settings = findings.Settings {
     no_ending_fails: options.no_ending_fails,
     max_alternatives: options.alternatives,
@@ -164,7 +171,7 @@ fn run(command: Command) -> u8 {
   }
 
   match command {
-    :suspects(_, options) => list_suspects(loaded.history, options)
+    :suspects(_, options) => list_suspects(take loaded.history, options)
     :lives(_, options) => list_lives(loaded.history, options)
     :confirm(_, options) => confirm(loaded.history, options)
   }

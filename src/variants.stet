@@ -29,7 +29,8 @@ pub fn merge(history: History) -> History {
   for each in history.lives {
     runs = each.life.runs.map(run => Run { ..run, test: short_ids[run.test] })
     cut = each.life.cut.map(cut => cut.renamed(short_ids, merged.last()?.life.cut))
-    merged.push(WorkerLife { ..each, life: Life { ..each.life, runs, cut } })
+    life = Life { ..each.life, runs, cut }
+    merged.push(WorkerLife { process: each.process, life, time: each.time })
   }
 
   History { names, lives: merged }
