@@ -3,7 +3,7 @@ import io
 import tasks
 import server/scenarios { CommandResult, run_command, write_file }
 import ./examples { log_of }
-import ./model { Source, Step }
+import ./model { Source, Step, Variant }
 
 const crash_log = """
   collecting tests
@@ -746,23 +746,45 @@ test "lives and confirm don't take --merge-params" with scenarios {
   })
 }
 
-fn expect_model_agrees(steps: [(Source, Step)], no_ending_fails: Bool) {
-  for at, log in model.logs_of(steps) { write_file("model/{at}.log", log) }
-  ran = run_command(
-    "suspects model --test v {if no_ending_fails { "--no-ending-fails" } else { "" }}"
-  )
-  model.expect_report(ran.stdout, steps, no_ending_fails)
+// If there are variants, they're merged. Returns the report.
+fn expect_model_agrees(
+  steps: [(Source, Step)],
+  no_ending_fails: Bool,
+  variants: [Variant] = [],
+) -> Text {
+  for at, log in model.logs_of(steps, variants) { write_file("model/{at}.log", log) }
+  var command = "suspects model --test v"
+  if no_ending_fails { command += " --no-ending-fails" }
+  if not variants.is_empty() { command += " --merge-params" }
+  ran = run_command(command)
+  model.expect_report(ran.stdout, steps, variants, no_ending_fails)
 
-  damaged = model.damaged_lines(steps)
+  damaged = model.damaged_lines(steps, variants)
   named = ran.stderr.lines().filter_map(line => line.strip_prefix("ranbefore: model/"))
   expect named.map(warning => "{warning.cut(' ').0}")
     == damaged.first_items(20).map(((log, number)) => "{log}.log:{number}:")
   expect ran.exit_code == if ran.stdout.is_empty() { 2 } else { u8(damaged.size > 0) }
+  ran.stdout
 }
 
 test "a report and its warnings agree with a model" (steps: List<(Source, Step)>) with scenarios {
   with_tool(() => {
-    for no_ending_fails in [false, true] { expect_model_agrees(steps, no_ending_fails) }
+    for no_ending_fails in [false, true] { _ = expect_model_agrees(steps, no_ending_fails) }
+  })
+}
+
+test "a merged report agrees with the model, and ranks as if the logs had short names" (
+  steps: List<(Source, Step)>,
+  variants: [Variant; 5],
+  no_ending_fails: Bool,
+) with scenarios {
+  with_tool(() => {
+    merged = expect_model_agrees(steps, no_ending_fails, variants)
+
+    // Where an ending is another variant's, the logs would say something else with short names.
+    if model.damaged_lines(steps, variants) == model.damaged_lines(steps, []) {
+      expect merged == expect_model_agrees(steps, no_ending_fails)
+    }
   })
 }
 
@@ -782,11 +804,13 @@ test "a report with every kind of line agrees with the model" with scenarios {
   ]
 
   with_tool(() => {
-    expect_model_agrees(steps, no_ending_fails: each(false, true))
+    no_ending_fails = each(false, true)
+    plain = expect_model_agrees(steps, no_ending_fails)
     report = run_command("suspects model").stdout
     expect report.contains("suspect 2")
       and report.contains("cleaner")
       and report.contains("not known")
+    expect expect_model_agrees(steps, no_ending_fails, [:simple, :nested, :plain]) == plain
   })
 }
 

@@ -30,9 +30,18 @@ pub type Step =
   | garbled
   | stray
 
-data Line { source: Source, word: Text, name: Text }
+// What follows the names in a step's starts, and in its endings.
+pub table Variant | start: Str | ending: Str {
+  plain           | ""         | ""
+  simple          | "[1]"      | "[1]"
+  nested          | " [v[2]]"  | " [v[2]]"
+  mismatched      | "[1]"      | "[]"
+}
 
-fn lines_of(source: Source, step: Step) -> List<Line> {
+// `name` is the test's short name, and `params` is the rest.
+data Line { source: Source, word: Text, name: Text, params: Text }
+
+fn lines_of(source: Source, step: Step, variant: Variant) -> List<Line> {
   words = match step {
     :passes(name) => "start {name},pass {name}"
     :fails_once(name) => "start {name},fail {name}"
@@ -53,19 +62,30 @@ fn lines_of(source: Source, step: Step) -> List<Line> {
     :stray => "stray -"
   }
 
-  words.split(',')
-    .map(event => Line { source, word: event[..event.size - 2], name: event.last_bytes(1) })
+  words.split(',').map(event => {
+    word = event[..event.size - 2]
+    params = if word == "start" { variant.start } else { variant.ending }
+    Line { source, word, name: event.last_bytes(1), params }
+  })
 }
 
-fn all_lines(steps: [(Source, Step)]) -> List<Line> {
-  steps.flat_map(((source, step)) => lines_of(source, step))
+// The steps take the variants in turn.
+fn all_lines(steps: [(Source, Step)], variants: [Variant] = []) -> List<Line> {
+  var lines = List<Line>()
+  for at, (source, step) in steps {
+    variant: Variant = if variants.is_empty() { :plain } else { variants[at % variants.size] }
+    lines.append(lines_of(source, step, variant))
+  }
+
+  lines
 }
 
 // Returns the text of the two logs.
-pub fn logs_of(steps: [(Source, Step)]) -> List<Text> {
+pub fn logs_of(steps: [(Source, Step)], variants: [Variant] = []) -> List<Text> {
   var logs: List<Text> = ["", ""]
-  for line in all_lines(steps) {
-    event = if line.word == "stray" { "1" } else { "{line.source.process} {line.word} {line.name}" }
+  for line in all_lines(steps, variants) {
+    name = line.name + line.params
+    event = if line.word == "stray" { "1" } else { "{line.source.process} {line.word} {name}" }
     logs[line.source.log].add("@ranbefore {event}\n")
   }
 
@@ -103,6 +123,7 @@ fn ends_test(own: [OwnLine], at: Int) -> Bool {
   start.line.word == "start"
     and end.line.is_ending()
     and end.line.name == start.line.name
+    and end.line.params == start.line.params
     and end.strays < 2
 }
 
@@ -146,8 +167,8 @@ fn model_runs(lines: [Line]) -> List<ModelRun> {
 }
 
 // Returns the log and the line number of each line that has to be reported, in order.
-pub fn damaged_lines(steps: [(Source, Step)]) -> List<(Int, Int)> {
-  lines = all_lines(steps)
+pub fn damaged_lines(steps: [(Source, Step)], variants: [Variant]) -> List<(Int, Int)> {
+  lines = all_lines(steps, variants)
   var damaged = List<(Int, Int)>()
   for log in 0..2 {
     in_log = lines.filter(line => line.source.log == log)
@@ -240,9 +261,15 @@ fn expect_shortest(row: Str, runs: [ModelRun]) {
   expect runs.any(run => run.earlier.size == shortest and row.ends_with(": {run.place()}"))
 }
 
-// `report` is what `suspects --test v` printed for the steps' logs.
-pub fn expect_report(report: Str, steps: [(Source, Step)], no_ending_fails: Bool) {
-  runs = model_runs(all_lines(steps))
+// `report` is what `suspects --test v` printed for the steps' logs, with `--merge-params` if there
+// are variants.
+pub fn expect_report(
+  report: Str,
+  steps: [(Source, Step)],
+  variants: [Variant],
+  no_ending_fails: Bool,
+) {
+  runs = model_runs(all_lines(steps, variants))
   failures: List<Str> = if no_ending_fails { ["fail", ""] } else { ["fail"] }
   rows = report.lines()
   if rows.is_empty() {
