@@ -28,6 +28,10 @@ grep -Eq 'only with help\?  (test_7 test_8|test_8 test_7) test_9$' report
 # The listing has every run.
 [ "$("$PROGRAM" lives log | grep -c '^  ')" = 1000000 ]
 
+# If each build has variants of its own, merging that million gives the same report.
+awk 'NF == 6 { $6 = $6 "[" $2 "]" } { print }' log |
+  "$PROGRAM" suspects - --no-ending-fails --merge-params | diff report -
+
 # One build in which everything fails gives every test a failure to explain, but no new strong
 # suspect. This log comes through a pipe.
 awk -v builds=300 -v tests=1000 -v workers=2 -v broken=1 -f "$simulate" |
