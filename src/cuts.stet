@@ -130,11 +130,35 @@ pub fn cut_before(events: [Event<TestId>], at: Size, previous: read Life?) -> Cu
   Cut { stretch: Frozen.of(read_stretch(events, start)), at, number: 1 }
 }
 
+spec fn Stretch.is_renaming_of(self, was: Stretch, new_ids: [TestId]) -> Bool {
+  (every (test, at) in was.first_named {
+    any (new, first) in @first_named { new_ids.get(test) == new and first <= at }
+  })
+    and every (new, first) in @first_named {
+      any (test, at) in was.first_named { new_ids.get(test) == new and first == at }
+    }
+}
+
 // `new_ids` is indexed by TestId. Tests that get the same ID were first named when any of them was.
 fn Stretch.renamed(self, new_ids: [TestId]) -> Stretch {
+  claim result.is_renaming_of(self, new_ids)
+
   var first_named = @first_named.map(((test, at)) => (new_ids[test], at)).sorted()
   first_named.dedup_by(((test, _)) => test)
   Stretch { first_named }
+}
+
+pub spec fn is_renamed(new: read Cut?, was: read Cut?, new_ids: [TestId]) -> Bool {
+  match (new, was) {
+    (some(one), some(other)) =>
+      one.at == other.at and one.stretch.is_renaming_of(other.stretch, new_ids)
+    else => new is none and was is none
+  }
+}
+
+// A cut that isn't the first in its stretch shares that with the cut before it.
+pub spec fn can_follow(cut: read Cut?, previous: read Cut?) -> Bool {
+  if cut is some(each) and each.number != 1 { previous?.stretch == each.stretch } else { true }
 }
 
 // `previous` is the cut of the life before, already renamed, so that a stretch is only renamed once

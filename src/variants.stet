@@ -2,19 +2,42 @@
 //
 // This comes after the lives are rebuilt. If names were shortened as they're read, one variant's
 // ending could end another's run, and hide the cut between them.
+import ./cuts
 import ./history { History, WorkerLife }
 import ./lives { Life, Run, TestId }
 
 pub fn short_name(name: Str) -> Str {
+  claim if name.bytes.find('[') is some(bracket) and bracket > 0 and name.bytes.last() == ']' {
+    result.size <= bracket
+      and result.bytes == name.bytes[..result.size]
+      and result.bytes.last() != ' '
+      and every at in result.size..bracket { name[at] == ' ' }
+  } else {
+    result == name
+  }
+
   if name.starts_with("[") or not name.ends_with("]") { return name }
   (before, some(_)) = name.cut('[') else return name
   before.trim_end_chars(" ")
 }
 
+spec fn has_no_repeats(names: [Text]) -> Bool {
+  every i in 0..names.size {
+    every j in 0..i { names[i] != names[j] }
+  }
+}
+
 // Returns each short name once, and for each of `names` the position of its short name.
 fn shorten(names: [Text]) -> (List<Text>, List<TestId>) {
+  claim result.1.size == names.size and has_no_repeats(result.0)
+  claim every test, name in names { result.0.get(result.1[test]) == short_name(name) }
+
   var ids = Map<Text, TestId>(), short_ids = List<TestId>()
-  for name in names {
+  for done, name in names {
+    invariant every at, entry in ids.entry_list() { entry.value == at }
+    invariant short_ids.size == done
+      and every test in 0..done { ids.keys().get(short_ids[test]) == short_name(names[test]) }
+
     next = TestId(ids.size)
     short_ids.push(ids.get_or_insert(short_name(name), next))
   }
@@ -22,16 +45,74 @@ fn shorten(names: [Text]) -> (List<Text>, List<TestId>) {
   (ids.keys(), short_ids)
 }
 
-// Returns the same lives, with every test under its short name.
-pub fn merge(history: History) -> History {
-  (names, short_ids) = shorten(history.names)
-  var merged = List<WorkerLife>()
-  for each in history.lives {
-    runs = each.life.runs.map(run => Run { ..run, test: short_ids[run.test] })
-    cut = each.life.cut.map(cut => cut.renamed(short_ids, merged.last()?.life.cut))
-    life = Life { ..each.life, runs, cut }
-    merged.push(WorkerLife { process: each.process, life, time: each.time })
+// The two are the same life, with each run in its place, and the tests have their new IDs.
+spec fn is_renamed(new: WorkerLife, was: WorkerLife, new_ids: [TestId]) -> Bool {
+  new.process == was.process
+    and new.life.runs.size == was.life.runs.size
+    and every at, run in was.life.runs {
+      new_ids.get(run.test) == new.life.runs[at].test and new.life.runs[at].outcome == run.outcome
+    }
+}
+
+// A life whose cut isn't the first in its stretch comes straight after another in that stretch.
+spec fn keeps_stretches_together(all: [WorkerLife]) -> Bool {
+  every at, each in all { cuts.can_follow(each.life.cut, all.get(at - 1)?.life.cut) }
+}
+
+fn rename(all: [WorkerLife], new_ids: [TestId]) -> List<WorkerLife> {
+  claim result.size == all.size and every at, each in all { is_renamed(result[at], each, new_ids) }
+  claim if keeps_stretches_together(all) {
+    every at, each in all { cuts.is_renamed(result[at].life.cut, each.life.cut, new_ids) }
   }
 
-  History { names, lives: merged }
+  var renamed = List<WorkerLife>()
+  for done, each in all {
+    invariant renamed.size == done
+      and every at in 0..done { is_renamed(renamed[at], all[at], new_ids) }
+    invariant if keeps_stretches_together(all) {
+      every at in 0..done {
+        cuts.is_renamed(renamed[at].life.cut, all[at].life.cut, new_ids)
+      }
+    }
+
+    runs = each.life.runs.map(run => Run { ..run, test: new_ids[run.test] })
+    cut = each.life.cut.map(cut => cut.renamed(new_ids, renamed.last()?.life.cut))
+    life = Life { ..each.life, runs, cut }
+    renamed.push(WorkerLife { process: each.process, life, time: each.time })
+  }
+
+  renamed
+}
+
+// The merged history's `test` is what the logged one's `variant` goes by.
+spec fn is_variant(logged: History, variant: TestId, merged: History, test: TestId) -> Bool {
+  variant < logged.names.size and merged.names.get(test) == short_name(logged.names[variant])
+}
+
+// Returns the same lives, with every test under its short name.
+pub fn merge(history: History) -> History {
+  // Each run is kept once, in its place and with its outcome, under its short name.
+  claim has_no_repeats(result.names) and result.lives.size == history.lives.size
+  claim every i, each in history.lives {
+    runs = result.lives[i].life.runs
+    result.lives[i].process == each.process
+      and runs.size == each.life.runs.size
+      and every at, run in each.life.runs {
+        runs[at].outcome == run.outcome and is_variant(history, run.test, result, runs[at].test)
+      }
+  }
+
+  // A cut hides a test just if it hid one of its variants.
+  claim if keeps_stretches_together(history.lives) {
+    every i, each in history.lives {
+      every test: TestId {
+        cuts.is_hidden(result.lives[i].life.cut, test) == any variant: TestId {
+          cuts.is_hidden(each.life.cut, variant) and is_variant(history, variant, result, test)
+        }
+      }
+    }
+  }
+
+  (names, short_ids) = shorten(history.names)
+  History { names, lives: rename(history.lives, short_ids) }
 }
