@@ -117,7 +117,7 @@ pub fn cut_before(events: [Event<TestId>], at: Size, previous: read Life?) -> Cu
     life.first_event <= at and is_cut_before(life.cut, events, life.first_event)
   }
 
-  claim is_cut_before(result, events, at)
+  claim is_cut_before(result, events, at) and can_follow(result, previous?.cut)
 
   previous_at = previous?.first_event else 0
   restart = events[previous_at..at].find_last_where(event => event is :boot | :exit | :crash)

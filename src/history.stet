@@ -1,5 +1,6 @@
 // Sorts the interleaved lines of many logs by process, and collects the lives of them all.
 import printf
+import ./cuts
 import ./events { Event }
 import ./lives { Life, TestId }
 import ./streams { Logged, Sorter, Stream }
@@ -51,6 +52,7 @@ pub type Reader {
     lives_of(@lives, process).size == 0 or @in_earlier_logs.has(process)
   }
   claim every process, _ in @this_log.streams { not @in_earlier_logs.has(process) }
+  claim keeps_stretches_together(@lives)
 
 // The process's lives, in order.
 spec fn lives_of(all: [WorkerLife], process: Str) -> [Life] {
@@ -66,8 +68,14 @@ spec fn are_lives_in(added: [WorkerLife], log: [Logged]) -> Bool {
   }
 }
 
+// A life whose cut isn't the first in its stretch comes straight after another in that stretch.
+pub spec fn keeps_stretches_together(all: [WorkerLife]) -> Bool {
+  every at, each in all { cuts.can_follow(each.life.cut, all.get(at - 1)?.life.cut) }
+}
+
 fn rebuild_process(name: Str, stream: Stream) -> List<WorkerLife> {
   claim every each in result { each.process.is_named(name) }
+  claim keeps_stretches_together(result)
   claim lives.is_rebuilt(stream.events, result.map(each => each.life))
 
   [build, worker, pid] = name.split(' ').list() else panic("a process is named by three fields")
@@ -84,13 +92,14 @@ fn rebuild_process(name: Str, stream: Stream) -> List<WorkerLife> {
 }
 
 fn rebuild_log(sorter: Sorter) -> List<WorkerLife> {
-  claim are_lives_in(result, sorter.log)
+  claim are_lives_in(result, sorter.log) and keeps_stretches_together(result)
   claim every process: Text {
     sorter.streams.has(process) or lives_of(result, process).size == 0
   }
 
   var all = List<WorkerLife>()
   for name, stream in sorter.streams {
+    invariant keeps_stretches_together(all)
     invariant every process: Text {
       if sorter.streams.has(process) and not _rest.has(process) {
         lives.is_rebuilt(streams.stream_of(sorter.log, process), lives_of(all, process))
@@ -296,7 +305,7 @@ pub fn Reader.end_log(edit self) {
 pub fn Reader.finish(take self) -> History {
   claim (old @lives).is_prefix_of(result.lives)
     and are_lives_in(result.lives[old @lives.size..], old @this_log.log)
-  claim result.names == (old @ids).keys()
+  claim result.names == (old @ids).keys() and keeps_stretches_together(result.lives)
 
   @end_log()
   History { names: @ids.keys(), lives: take @lives }

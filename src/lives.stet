@@ -123,6 +123,7 @@ spec fn is_between_lives(events: [Event<TestId>], lives: [Life], at: Int) -> Boo
 
 pub fn rebuild(events: [Event<TestId>]) -> List<Life> {
   claim is_rebuilt(events, result)
+  claim every i, life in result { cuts.can_follow(life.cut, result.get(i - 1)?.cut) }
 
   // A life never spans a restart, or an unreadable event that may have been one.
   claim every life in result {
@@ -177,6 +178,7 @@ pub fn rebuild(events: [Event<TestId>]) -> List<Life> {
   var lives = List<Life>(), at = 0
   if events.first() is some(:exit | :crash) { lives.push(read_life(events, 0, none)) }
   while at < events.size {
+    invariant every i, life in lives { cuts.can_follow(life.cut, lives.get(i - 1)?.cut) }
     invariant every life in lives {
       life.first_event <= at and cuts.is_cut_before(life.cut, events, life.first_event)
     }

@@ -3,7 +3,7 @@
 // This comes after the lives are rebuilt. If names were shortened as they're read, one variant's
 // ending could end another's run, and hide the cut between them.
 import ./cuts
-import ./history { History, WorkerLife }
+import ./history { History, WorkerLife, keeps_stretches_together }
 import ./lives { Life, Run, TestId }
 
 pub fn short_name(name: Str) -> Str {
@@ -52,11 +52,6 @@ spec fn is_renamed(new: WorkerLife, was: WorkerLife, new_ids: [TestId]) -> Bool 
     and every at, run in was.life.runs {
       new_ids.get(run.test) == new.life.runs[at].test and new.life.runs[at].outcome == run.outcome
     }
-}
-
-// A life whose cut isn't the first in its stretch comes straight after another in that stretch.
-spec fn keeps_stretches_together(all: [WorkerLife]) -> Bool {
-  every at, each in all { cuts.can_follow(each.life.cut, all.get(at - 1)?.life.cut) }
 }
 
 fn rename(all: [WorkerLife], new_ids: [TestId]) -> List<WorkerLife> {
