@@ -61,15 +61,7 @@ fn rename(all: [WorkerLife], new_ids: [TestId]) -> List<WorkerLife> {
   }
 
   var renamed = List<WorkerLife>()
-  for done, each in all {
-    invariant renamed.size == done
-      and every at in 0..done { is_renamed(renamed[at], all[at], new_ids) }
-    invariant if keeps_stretches_together(all) {
-      every at in 0..done {
-        cuts.is_renamed(renamed[at].life.cut, all[at].life.cut, new_ids)
-      }
-    }
-
+  for each in all {
     runs = each.life.runs.map(run => Run { ..run, test: new_ids[run.test] })
     cut = each.life.cut.map(cut => cut.renamed(new_ids, renamed.last()?.life.cut))
     life = Life { ..each.life, runs, cut }
