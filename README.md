@@ -96,6 +96,23 @@ On four cores, 1,000 builds of 5,000 tests on 8 workers (390 MB of logs) take 1.
 time grows with the number of tests that ever failed. If all 5,000 did, it's 6 s, and if all of
 100,000 did, in 20 builds, it's two or three minutes.
 
+## Parametrized tests
+If each variant of a test has its own name, such as `test_price[eur]`, the evidence is spread thin.
+To treat them as one test:
+
+    out/ranbefore suspects ci.log --merge-params
+
+Tests then go by their **short names**. If a name ends in `]`, everything from its first `[` is
+dropped, along with any spaces just before that. So `test_price[eur]`, `test_price [a[0]]`,
+`test_price[]` and `test_price` are all `test_price`. A name that begins with `[`, or doesn't end in
+`]`, stays whole. A run of any variant is a run of that one test, and the report prints only short
+names. `--test` takes any variant's name. In the log, an ending still has to repeat its start's whole
+name.
+
+A test is never its own suspect, so **the option can't find one variant that breaks another** of the
+same test. Leave it out to look for that. `lives` and `confirm` don't take it, so give them a
+variant's whole name.
+
 ## Confirming a suspect
     ranbefore confirm LOG... --test NAME --runner COMMAND
 
@@ -141,6 +158,12 @@ Proved, from the events that were read from each line to the lives:
   in an earlier log, the first line is found to be damaged and the rest are passed over.
   Printing the warning is only tested.
 
+Proved of `--merge-params`, from those lives to the merged ones that `suspects` then studies:
+- A short name is as described above, and variants with the same one are one test.
+- Each run of each variant is kept once, under its short name, in the same place in the same life and
+  with the same outcome.
+- A life remembers a test just if it remembered one of its variants.
+
 Proved, from the lives to the findings that `suspects` prints:
 - Each test that failed or had no ending has exactly one finding. With `--test`, only that test has.
 - A suspect ran before a failure, in the same life. A run with no ending is only a failure with
@@ -179,8 +202,9 @@ Only tested:
   report and of a worker's processes, the printing and the exit code.
 
 The tests run the whole command on generated logs, two at a time, with damaged lines and both with and
-without `--no-ending-fails`. They compare its counts, orderings, shortest failures and warnings with a
-separate model. They also check the ranking against whole-number arithmetic, look for planted faults
-in a million runs, tear a line and stop a log at every byte, time processes that repeat one test half
-a million times or are cut 100,000 times, and run the orderings that are proposed for example/.
+without `--no-ending-fails` and `--merge-params`. They compare its counts, orderings, shortest failures
+and warnings with a separate model. They also check the ranking against whole-number arithmetic, look
+for planted faults in a million runs, tear a line and stop a log at every byte, time processes that
+repeat one test half a million times or are cut 100,000 times, and run the orderings that are proposed
+for example/.
 `confirm` is checked against that model too, and is run with erratic fake runners and real ones.
