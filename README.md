@@ -141,65 +141,72 @@ Names are never put in the shell's script. But they'll be run if COMMAND itself 
 `eval` does, or turns out to be nothing, as an unset `$RUNNER` does.
 
 ## What's proved, and what's tested
-Proved, from the events that were read from each line to the lives:
+A **life** is the tests that one process ran, in order, up to a restart or a cut (see "The log").
+
+The proofs cover what the log shows, and take on trust how each line was parsed. They can't see a
+restart that left no trace, or tell that lines which are repeated within one log are copies. Those
+count as more runs.
+
+Proved of the lives:
 - However the lines are interleaved, a process's lives are rebuilt from its own events alone, in order,
   and from one log. Every test that started in them is in exactly one life, under its own name.
-- A life never spans a restart, an unreadable event of its process, or an unreadable event between
-  two tests that could be any process's.
-- A life remembers just the tests that its process's starts and endings named before it, since the
-  last readable restart. So any test that the log shows may have run before a run, with no restart
-  between, is either earlier in its life or remembered.
+- A life never spans a restart, or an unreadable event that could be its process's and comes between
+  two of its tests. That its own unreadable event also cuts it in the middle of a test is only tested.
+- A cut forgets no test. Those that **may have run** before a life are exactly the ones that its
+  process started or ended earlier, since its last readable restart.
 - A life is only said to have exited, crashed or restarted if its next event says so. Each `exit` and
   `crash` ends a life, unless it comes straight after another or after damage.
 - A run has passed only if the process's very next event says that this test passed. So a test with
   no ending is never counted as passed.
-- A line is found to be damaged if the parser says that it's torn or malformed, if it ends a test that
-  its life wasn't running, or if it starts one while its life was running another. Of a process that was
-  in an earlier log, the first line is found to be damaged and the rest are passed over.
-  Printing the warning is only tested.
+- A line counts as damaged if it's torn or malformed, ends a test that wasn't running, or starts one
+  while another is running.
+- If a process was in an earlier log, its first line in this one counts as damaged, and none of its
+  runs here is counted.
 
-Proved of `--merge-params`, from those lives to the merged ones that `suspects` then studies:
+Proved of `--merge-params`:
 - A short name is as described above, and variants with the same one are one test.
 - Each run of each variant is kept once, under its short name, in the same place in the same life and
   with the same outcome.
-- A life remembers a test just if it remembered one of its variants.
+- A test may have run before a life exactly when one of its variants may have.
 
-Proved, from the lives to the findings that `suspects` prints:
-- Each test that failed or had no ending has exactly one finding. With `--test`, only that test has.
+Proved of what `suspects` finds in those lives:
+- Each test that failed or had no ending is reported exactly once. With `--test`, only that test is.
 - A suspect ran before a failure, in the same life. A run with no ending is only a failure with
   `--no-ending-fails`.
 - A cleaner ran after its suspect and before a run that passed, in one life, with no other run of the
   suspect between them. No test is its own suspect or cleaner.
 - A test's totals, the counts of every suspect and cleaner, and those without any numbered suspect
   are exact. They count each run that they cover once.
-- A run is never "without" a suspect that's earlier in its life, or that its life remembers. If it's
-  only remembered, the run is "not known", and is counted neither for nor against.
+- A run is "after" a suspect that ran earlier in its life. Otherwise, if the suspect may have run
+  before that life, the run is "not known", and is neither for nor against. Only the rest are "without".
 - A suspect's rows add up to the test's totals. A cleaner has no run that's "not known", and its rows
   add up to its suspect's "after it".
-- The shortest failure is a real failure after that suspect, and none came sooner in its life.
+- The shortest failure is a real failure after that suspect, and no other failure after it had fewer
+  earlier runs in its life.
 - An ordering has at most 8 tests. Apart from "passes alone?", they ran in that order in one life,
   perhaps with others between, and the last one ended there as the ordering predicts.
 
-Proved of `confirm`, from the lives and from how each trial ended:
+Proved of `confirm`:
 - There's no search unless every trial of the test alone passed.
-- A shrunk ordering failed in every trial, and doesn't always fail with any one earlier test left out.
-  It's confirmed just when every trial with one left out passed. A void trial is neither.
-- Its tests ran in that order in one life, perhaps with others between, ending in the failure named.
+- The ordering that a search ends with failed in every trial, and doesn't always fail with any one
+  earlier test left out. It's confirmed exactly when every trial with one left out passed. A void trial
+  is neither a pass nor a failure.
+- That ordering's tests ran in that order in one life, perhaps with others between, ending in the
+  failure named.
 - No ordering gets more than `--tries` trials, and a row counts exactly that many, each as it ended.
-- Undamaged output is void unless just one life started tests, and those were exactly the ordering.
-  Otherwise the trial ends as its last run did.
+- A trial with no damaged line ends as its last test did, if just one life started tests and those were
+  exactly the ordering. Otherwise it's void.
 - The other commands start no program.
 
 Only tested:
 - For `confirm`: that names reach the runner unchanged and aren't run, that it's stopped in time, that
   a damaged line makes a trial void, that the right failures are replayed with all their earlier tests,
   how many trials a search takes, and the refusals.
-- Reading the files, and finding and parsing the events in a line. The proofs take on trust what the
-  parser says of a line, and can't see a restart that left no trace in the log (see "The log").
+- Reading the files, finding and parsing the events in a line, and telling whose an unreadable event is.
 - The statistics, the ranking and its ties, that the ranking leaves out the runs that are "not known",
   that an accusation's counts speak for it, and that any suspect, cleaner or ordering is found at all.
 - Passing the options, the logs and the lives from one proved part to the next, the order of the
-  report and of a worker's processes, the printing and the exit code.
+  report and of a worker's processes, printing the report and the warnings, and the exit code.
 
 The tests run the whole command on generated logs, two at a time, with damaged lines and both with and
 without `--no-ending-fails` and `--merge-params`. They compare its counts, orderings, shortest failures
