@@ -79,3 +79,65 @@ gets a test accused across the restart, and an unset `$RUNNER` runs an executabl
   with a NUL and one too long to pass, whose trials were void as NOTES.md says.
 - 18 shapes of runner, one that prints without end, one that leaves a process behind, and four signals
   during a trial. No signal left the runner's child running.
+
+## 2027-01-07, at 6eeb4ad
+No new bug was found. The code is as it was for the review above, and I didn't try its findings again.
+
+### For the owner to decide
+Worst first. Each follows the rules as they're written, but could hurt a user.
+1. **`confirm` confirms an innocent test if the polluter leaves something on disk.** Here is `w.py`:
+
+       import os, sys
+       build, *names = sys.argv[1:]
+       for name in names:
+           print(f"@ranbefore {build} w {os.getpid()} start {name}")
+           if name == "test_export": open("state", "w").close()
+           bad = name == "test_import" and os.path.exists("state")
+           print(f"@ranbefore {build} w {os.getpid()} {'fail' if bad else 'pass'} {name}")
+
+   I logged 50 shuffled builds of those two tests and 20 idle ones, removing `state` before each build,
+   as CI would. `suspects` rightly named `test_export`, 50 for and 0 against. With `state` removed again,
+   `confirm LOG --test test_import --runner 'python3 w.py try'` exited with 0 and printed:
+
+       confirmed: test_2 test_import
+       in full: 3 failed, 0 passed
+       without test_2: 0 failed, 3 passed
+
+   `test_2` does nothing. The last row is from the first three trials, and by the end `test_import`
+   failed alone too. With `--runner 'rm -f state; python3 w.py try'`, it confirmed `test_export`. A file
+   or a database row is a common way to pollute, and README.md doesn't say that the runner has to reset
+   them. Should it? Or should the test be tried alone again at the end, which the limit of `--tries`
+   trials for an ordering now forbids?
+2. **A leak can take `confirm` thousands of trials, with no warning or limit.** In 100 shuffled builds
+   of 1,001 tests, `v` fails whenever any N tests ran before it. With N of 10, 100 and 500, the search
+   took 69, 886 and **10,991** trials. At 10 s a trial, the last is 30 hours. Its answer met the rules.
+   README.md gives only the 50 and 100 for one and two polluters. Should there be a limit on trials?
+3. **`--merge-params` merges unrelated tests if their paths have brackets.** The names
+   `app/[id]/page.test > renders [dark]` and `app/[slug]/cart.test > totals [eur]` both become `app/`.
+   In 60 builds where the first breaks the second, it was found with 60 for and 0 against. With the
+   option, the report was on a test named `app/`, with only weak and innocent suspects. Should just
+   the last pair of brackets be dropped?
+4. **A second cleaner is missed if it only shows later in a streak.** Take 15 builds each of
+   `p c v p d v`, `p v`, `v` and `p c v`, where `v` fails only straight after `p`. The report has the
+   cleaner `c`, and never mentions `d`. With `p d v p c v` as the first kind, which gives the same counts,
+   it has both, with strong evidence. The counts that it prints are right either way.
+5. **"Not reproduced" is printed for an ordering that never ran.** After 25,000 earlier tests with names
+   of 100 bytes, the report says `not reproduced: 0 failed, 0 passed, 3 void`, and the exit code is 0.
+   Only standard error says that the names were too long to pass. With 15,000, the search worked.
+
+Two smaller things. Spaces at either end of a name are dropped, though README.md says that a name is the
+rest of the line, so a test logged as `v ` reaches the runner as `v`. And gzipped or UTF-16 logs among
+plain ones are left out with only `no events in 2 of the 3 logs`, and the exit code is 0.
+
+### What else was tried
+- 5,951 drawn logs with cuts, restarts, repeats, two polluters and two cleaners, against a new model in
+  exact fractions. All agreed if a streak whose first run has the first cleaner is left out of the
+  search for a second, as in item 4. If its next run stands for it instead, 17 differed. That may be the
+  difference that the review above left open, but I didn't have its log.
+- 5,000 drawn logs with damaged bytes, through all three commands. None caused a panic.
+- Five million runs in each of five shapes: a process for each test, a million names that all fail, 10%
+  strays, a fixed order, and a suite repeated 500 times in a process. The slowest took 12 s. A process
+  for each test took 2.8 GB for 300 MB of logs.
+- Up to 300 polluters at once, `--alternatives 100000`, and a folder of 100,000 logs. The slowest took 6 s.
+- The edges of `--timeout`, `--tries` and `--alternatives`, a runner that's empty or ends in a comment,
+  confirming a crash, and the signals, files, limits and variables that the runner inherits.
