@@ -22,6 +22,7 @@ None.
 12. A name reaches the runner unchanged, and is never run as shell code. What the runner then does
     with its arguments is the limit that README.md gives.
 13. With `--merge-params`, each run of each variant is counted once, under its short name.
+14. Names go only where the runner says `"$@"`, or else to its one command.
 
 ## Other rules
 - The log's format stays as README.md gives it, with no checksum or new field. Damage that reads as a
@@ -93,8 +94,8 @@ None.
   both needed at most 100.
 - `confirm` refuses if the test never failed, if the very first trial is void, or if a name in any of
   the chosen failures' orderings begins with `-`. The names are checked before anything is run.
-- It also refuses a runner that isn't a whole shell command, or after which a name wouldn't be an
-  argument, as with `pytest;`, `MODE=fast` or a here-document. Blank space at its end is dropped.
+- A runner with no `"$@"` is also refused if an `&` after an escaped `>` begins a second command, as in
+  `a \>& b`, since rule 14 comes first. Only a line feed counts as a line break in a runner.
 - A runner may begin with `$`, as `$PYTEST` does, even though it could expand to nothing.
 - A trial is void if the system can't pass its names, because one has a NUL or they're too long.
 - `--timeout` is a whole number, at least 1. The runner is killed with no warning, so it can't log an

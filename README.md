@@ -116,10 +116,16 @@ variant's whole name.
 ## Confirming a suspect
     ranbefore confirm LOG... --test NAME --runner COMMAND
 
-A **trial** has `/bin/sh` run `COMMAND "$@"`, with an ordering's names as the arguments and no input.
+A **trial** has `/bin/sh` run COMMAND, with an ordering's names as the shell's arguments and no input.
 COMMAND should run those tests in one process, and write their events on standard output. Its standard
 error is passed on, along with a line for each trial, and its exit code is ignored. After `--timeout`
 seconds (600) it's killed with all that it started, and what it wrote stands.
+
+- A COMMAND that contains `"$@"` is run as written, as in `--runner 'sh run.sh "$@" | tee out.txt'`.
+  It only has to be a whole shell command.
+- Any other has `"$@"` added, so it has to be one command. It's refused if, apart from blank space at
+  its end, it has a `|`, a `;`, a line break or an `&` that isn't straight after `>`, even in quotes.
+  It's also refused if arguments can't follow it, as with `MODE=fast`.
 
 A trial ends as its last test did. But it's **void**, and neither a pass nor a failure, unless no line
 is damaged, only one life started tests, and those were exactly the ordering. An ordering **always**
@@ -134,8 +140,8 @@ that's without the suspects above it is replayed, or the shortest of all if ther
 
 With three tries, a search takes at most 50 trials for one polluter among 1,000 earlier tests, and 100
 for two that are both needed. `confirm` exits with 2 if NAME never failed, if a name to be passed
-begins with `-`, if arguments can't follow COMMAND (as in `pytest;`), or if the very first trial is
-void. What the trials show doesn't otherwise change the exit code.
+begins with `-`, if COMMAND is refused, or if the very first trial is void. What the trials show
+doesn't otherwise change the exit code.
 
 Names are never put in the shell's script. But they'll be run if COMMAND itself runs its arguments, as
 `eval` does, or turns out to be nothing, as an unset `$RUNNER` does.
@@ -199,9 +205,10 @@ Proved of `confirm`:
 - The other commands start no program.
 
 Only tested:
-- For `confirm`: that names reach the runner unchanged and aren't run, that it's stopped in time, that
-  a damaged line makes a trial void, that the right failures are replayed with all their earlier tests,
-  how many trials a search takes, and the refusals.
+- For `confirm`: that names go only where the runner says `"$@"` or else to its one command, that they
+  arrive unchanged and aren't run, that it's stopped in time, that a damaged line makes a trial void,
+  that the right failures are replayed with all their earlier tests, how many trials a search takes,
+  and the refusals.
 - Reading the files, finding and parsing the events in a line, and telling whose an unreadable event is.
 - The statistics, the ranking and its ties, that the ranking leaves out the runs that are "not known",
   that an accusation's counts speak for it, and that any suspect, cleaner or ordering is found at all.

@@ -7,7 +7,7 @@ import ./lives { TestId }
 import ./logs
 import ./replays { Replay }
 import ./report
-import ./shell_runner { ShellRunner }
+import ./shell_runner { ShellRunner, Unfit }
 import ./shrink
 import ./timeline
 import ./variants
@@ -146,16 +146,17 @@ fn confirm(history: History, options: ConfirmOptions) {
     }
   }
 
-  takes_arguments = shell_runner.takes_arguments(options.runner) catch e {
-    fail Refusal { message: "{e}" }
-  }
-
-  if not takes_arguments {
-    fail Refusal { message: "--runner has to be a shell command that arguments can be added to" }
+  script = shell_runner.script_for(options.runner) catch failure {
+    fail Refusal {
+      message: match failure {
+        Unfit(unfit) => "--runner {unfit.message}"
+        else => "{failure}"
+      },
+    }
   }
 
   timeout = Duration.from_seconds(options.timeout)
-  with Runner = ShellRunner { command: options.runner, timeout, names: history.names, victim } {
+  with Runner = ShellRunner { script, timeout, names: history.names, victim } {
     search(history, victim, chosen, Bench(options.tries, settings)) catch FirstTrialIsVoid(_) {
       fail Refusal { message: "the first trial was void, so check --runner" }
     }

@@ -41,21 +41,41 @@ printf '#!/bin/sh\ntouch ran\n' > bin/v
 chmod +x bin/v
 newline='
 '
-for runner in '' ' ' 'true;' 'true &' 'true &&' 'true |' 'MODE=fast' 'true; 2> log' 'true >' 'true \' \
-  "sh <<END${newline}END() { \\\$1; }${newline}END"; do
-  code=0
-  (PATH="$PWD/bin:$PATH" && confirm --runner "$runner") || code=$?
-  [ "$code" = 2 ]
-  grep -q 'arguments can be added' errors
-  if [ -s output ] || [ -e ran ] || [ -e v ]; then exit 1; fi
-done
+
+# `refuses MESSAGE RUNNER...`
+refuses() {
+  message=$1
+  shift
+  for runner in "$@"; do
+    code=0
+    (PATH="$PWD/bin:$PATH" && confirm --runner "$runner") || code=$?
+    [ "$code" = 2 ]
+    grep -qF "$message" errors
+    if [ -s output ] || [ -e ran ] || [ -e v ]; then exit 1; fi
+  done
+}
+
+refuses 'arguments can be added' '' ' ' 'MODE=fast' '2> log' 'true >' 'true \' 'sh <<END'
+refuses 'put "$@" where the names go' 'true;' 'true &' 'true &&' 'true |' 'true; 2> log' \
+  "sh <<END${newline}END() { \\\$1; }${newline}END"
+
+# So is one that may have several commands, or that says where the names go but isn't whole.
+refuses 'put "$@" where the names go' "v 'a|b'" 'v "a;b"' "v 'a${newline}b'" "${newline}v" 'v a\&b' \
+  'v &> log' 'v <&0' 'v ">&&"' 'v \>& v' 'v $@; v' 'v "${@}"; v'
+refuses 'a whole shell command' 'v "$@" |' "v \"\$@\"${newline}if v"
 
 # Any other shell code will do, and only runs for the trials.
 echo p | log_failure
 echo p > needed
-confirm --tries 1 --runner "echo >> starts # don't mind${newline}cd . && A=1 '$python' runner.py 2>&1$newline"
+confirm --tries 1 --runner "echo >> starts # don't mind${newline}cd . && A=1 '$python' runner.py \"\$@\" 2>&1$newline"
 grep -qx '  confirmed: p v' output
 cmp starts trials
+
+run="'$python' -S runner.py"
+for runner in "$run 2>&1 $newline" "A='\\>&' $run" "($run \"\$@\")" "NAME() { $run \"\$@\"; }; NAME \"\$@\";"; do
+  confirm --tries 1 --runner "$runner"
+  grep -qx '  confirmed: p v' output
+done
 
 # No argument can hold a NUL, so a name with one isn't passed at all.
 printf 'a\000b\n' | log_failure
@@ -85,7 +105,7 @@ grep -qx '  confirmed: 777 19999 v' output
 # The runner can't read this program's input, though its standard error is passed on.
 echo p | log_failure
 echo p > needed
-echo secret | confirm --runner "cat >&2; echo hello >&2; '$python' runner.py"
+echo secret | confirm --runner "cat >&2; echo hello >&2; '$python' runner.py \"\$@\""
 [ "$(grep -v '^ranbefore: trial' errors | sort -u)" = hello ]
 
 # Output that couldn't be written isn't a success.
