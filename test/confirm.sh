@@ -147,3 +147,36 @@ v alone: 0 failed, 3 passed
 from run 2 of build 1, worker w, pid 5:
   not reproduced: 0 failed, 0 passed, 3 void
 END
+
+# One of two polluters leaves a file behind. Unless the runner removes it, a seems to be the cause.
+suite 'p) : > state;; q) q=1;; v) if [ -e state ] || [ "$q" ]; then r=fail; fi;;'
+builds 13 a p b v!
+builds 8 a q b v!
+builds 20 a b v
+expect 0 <<END
+v alone: 0 failed, 3 passed
+from run 4 of build 1, worker w, pid 5:
+  alone again: 3 failed, 0 passed
+  no conclusion: the runner may have to reset what tests leave behind
+END
+expect 0 --runner 'rm -f state; sh run.sh "$@"' <<END
+v alone: 0 failed, 3 passed
+from run 4 of build 1, worker w, pid 5:
+  confirmed: p v
+  in full: 3 failed, 0 passed
+  without p: 0 failed, 3 passed
+from run 4 of build 14, worker w, pid 5:
+  confirmed: q v
+  in full: 3 failed, 0 passed
+  without q: 0 failed, 3 passed
+END
+
+# After the search, the test is skipped once when it's alone, which isn't a pass.
+suite 'p) p=1;; v) if [ "$p" ]; then r=fail; else echo >> alone; [ $(wc -l < alone) -eq 3 ] && r=skip; fi;;'
+builds 1 p v!
+expect 0 --runner 'sh run.sh 2>&1' --tries 2 <<END
+v alone: 0 failed, 2 passed
+from run 2 of build 1, worker w, pid 5:
+  alone again: 0 failed, 1 passed, 1 skipped
+  no conclusion: the runner may have to reset what tests leave behind
+END
