@@ -121,6 +121,16 @@ fn search(history: History, victim: TestId, chosen: [Replay], take bench: Bench)
     }
   }
 
+  // An ordering is only printed if the test still always passed alone once its search had ended.
+  claim before report.conclusion_text(_, _, _, found) {
+    if found is :reproduced(_) {
+      (after shrink.conclude returned _ { Runner.run.calls.size >= (old bench).tries })
+        and every call in Runner.run.calls.last_items((old bench).tries) {
+          call.args.earlier.is_empty() and call.result is :ok(:ran(:passed))
+        }
+    }
+  }
+
   print(report.alone_text(history, victim, bench.row([])))
   if not bench.always([], :pass) { return print("no search: it doesn't always pass alone\n") }
 
