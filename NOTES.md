@@ -23,6 +23,7 @@ None.
     with its arguments is the limit that README.md gives.
 13. With `--merge-params`, each run of each variant is counted once, under its short name.
 14. Names go only where the runner says `"$@"`, or else to its one command.
+15. An ordering is confirmed only if the test always passed alone, both before and after its search.
 
 ## Other rules
 - The log's format stays as README.md gives it, with no checksum or new field. Damage that reads as a
@@ -84,14 +85,15 @@ None.
 - A trial's output is a log of its own. It's void unless no line is damaged, only one life started
   tests, and those were exactly the ordering. Otherwise it ends as its last run did.
 - An ordering always fails, or passes, if it does so in all of `--tries` trials. No ordering gets more,
-  even if several searches come to it, and a printed row counts exactly that many.
+  even if several searches come to it, and a printed row counts exactly that many. The one exception is
+  the test alone, which gets that many new trials after each search that ends with an ordering.
 - There's no search unless the test always passes alone. Each numbered suspect gets one, from the
   shortest failure that's after it and "without" all those above it. With no suspect there's one, from
   the failure with fewest runs before it. Ties go as for the report's shortest failure.
 - A failure's ordering has the other tests that ran earlier in its life, each once, where it last ran,
   and may have any length. If it always fails, tests are left out until no one more can be.
 - With three tries, one polluter among 1,000 earlier tests takes at most 50 trials, and two that are
-  both needed at most 100.
+  both needed at most 100, counting the trials alone before and after.
 - `confirm` refuses if the test never failed, if the very first trial is void, or if a name in any of
   the chosen failures' orderings begins with `-`. The names are checked before anything is run.
 - A runner with no `"$@"` is also refused if an `&` after an escaped `>` begins a second command, as in

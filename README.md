@@ -138,10 +138,21 @@ that's without the suspects above it is replayed, or the shortest of all if ther
 - **Not confirmed:** it always fails after them, but with some one left out it neither always fails
   nor always passes.
 
+**The runner has to reset files and databases** for each trial, as `rm -f state; sh run.sh "$@"` does.
+Otherwise what one trial leaves behind can fail the later ones, and an innocent test looks guilty. So
+after each search that ends with an ordering, confirmed or not, NAME gets `--tries` new trials alone.
+Unless they all pass, these lines take the place of the result, and there are no more searches:
+
+    alone again: 3 failed, 0 passed
+    no conclusion: the runner may have to reset what tests leave behind
+
+This check can miss what's left behind, as when a later trial removes it, or when it only breaks NAME
+together with another test.
+
 With three tries, a search takes at most 50 trials for one polluter among 1,000 earlier tests, and 100
-for two that are both needed. `confirm` exits with 2 if NAME never failed, if a name to be passed
-begins with `-`, if COMMAND is refused, or if the very first trial is void. What the trials show
-doesn't otherwise change the exit code.
+for two that are both needed, counting all those of NAME alone. `confirm` exits with 2 if NAME never
+failed, if a name to be passed begins with `-`, if COMMAND is refused, or if the very first trial is
+void. What the trials show doesn't otherwise change the exit code.
 
 Names are never put in the shell's script. But they'll be run if COMMAND itself runs its arguments, as
 `eval` does, or turns out to be nothing, as an unset `$RUNNER` does.
@@ -194,12 +205,14 @@ Proved of what `suspects` finds in those lives:
 
 Proved of `confirm`:
 - There's no search unless every trial of the test alone passed.
+- A search's ordering is only printed if `--tries` new trials of the test alone then passed too.
 - The ordering that a search ends with failed in every trial, and doesn't always fail with any one
   earlier test left out. It's confirmed exactly when every trial with one left out passed. A void trial
   is neither a pass nor a failure.
 - That ordering's tests ran in that order in one life, perhaps with others between, ending in the
   failure named.
 - No ordering gets more than `--tries` trials, and a row counts exactly that many, each as it ended.
+  The one exception is the test alone after a search, whose row counts just its new trials.
 - A trial with no damaged line ends as its last test did, if just one life started tests and those were
   exactly the ordering. Otherwise it's void.
 - The other commands start no program.
@@ -208,7 +221,7 @@ Only tested:
 - For `confirm`: that names go only where the runner says `"$@"` or else to its one command, that they
   arrive unchanged and aren't run, that it's stopped in time, that a damaged line makes a trial void,
   that the right failures are replayed with all their earlier tests, how many trials a search takes,
-  and the refusals.
+  that none follows "no conclusion", and the refusals.
 - Reading the files, finding and parsing the events in a line, and telling whose an unreadable event is.
 - The statistics, the ranking and its ties, that the ranking leaves out the runs that are "not known",
   that an accusation's counts speak for it, and that any suspect, cleaner or ordering is found at all.

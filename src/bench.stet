@@ -16,6 +16,17 @@ pub data FirstTrialIsVoid {}
 // How an ordering's trials ended.
 pub data Row { ran: Tally, void: Int }
 
+fn Row.of(endings: [Ending]) -> Row {
+  ran = Tally {
+    failed: endings.count(ending => ending is :ran(:failed)),
+    passed: endings.count(ending => ending is :ran(:passed)),
+    no_ending: endings.count(ending => ending is :ran(:no_ending)),
+    skipped: endings.count(ending => ending is :ran(:skipped)),
+  }
+
+  Row { ran, void: endings.count(ending => ending is :void(_)) }
+}
+
 // An ordering is known by its earlier tests, since all of them end with the same one.
 pub type Bench {
   pub readonly tries: Tries,
@@ -69,6 +80,11 @@ pub spec fn Bench.has_row(self, earlier: [TestId], row: Row) -> Bool {
     and row.void == endings.count(ending => ending is :void(_))
 }
 
+fn run_trial(earlier: [TestId]) -> Ending {
+  :ok(ending) = Runner.run(earlier) else panic("nothing interrupts a trial")
+  ending
+}
+
 fn Bench.try_once(edit self, earlier: [TestId]) {
   proved require @endings_of(earlier).size < @tries
   claim @extends(old self) and Runner.run.calls.size == 1
@@ -82,7 +98,7 @@ fn Bench.try_once(edit self, earlier: [TestId]) {
     }
   }
 
-  :ok(ending) = Runner.run(earlier) else panic("nothing interrupts a trial")
+  ending = run_trial(earlier)
   if @endings.is_empty() and ending is :void(_) { fail FirstTrialIsVoid {} }
   @endings.get_or_insert(earlier, []).push(ending)
 }
@@ -118,13 +134,30 @@ pub fn Bench.row(edit self, earlier: [TestId]) -> Row {
 
   while @endings_of(earlier).size < @tries { @try_once(earlier) }
 
-  endings = @endings_of(earlier)
-  ran = Tally {
-    failed: endings.count(ending => ending is :ran(:failed)),
-    passed: endings.count(ending => ending is :ran(:passed)),
-    no_ending: endings.count(ending => ending is :ran(:no_ending)),
-    skipped: endings.count(ending => ending is :ran(:skipped)),
+  Row.of(@endings_of(earlier))
+}
+
+// The row counts each of the runner's calls once.
+spec fn counts_calls(row: Row) -> Bool {
+  row.ran.failed == Runner.run.calls.count(call => call.result is :ok(:ran(:failed)))
+    and row.ran.passed == Runner.run.calls.count(call => call.result is :ok(:ran(:passed)))
+    and row.ran.no_ending == Runner.run.calls.count(call => call.result is :ok(:ran(:no_ending)))
+    and row.ran.skipped == Runner.run.calls.count(call => call.result is :ok(:ran(:skipped)))
+    and row.void == Runner.run.calls.count(call => call.result is :ok(:void(_)))
+}
+
+// Gives the test all its tries alone once more, and counts just those. They aren't remembered.
+pub fn Bench.try_alone_again(self) -> Row {
+  claim Runner.run.calls.size == @tries
+  claim every call in Runner.run.calls { call.args.earlier.is_empty() }
+  claim counts_calls(result)
+
+  var endings = List<Ending>()
+  for _ in 0..@tries {
+    invariant counts_calls(Row.of(endings))
+
+    endings.push(run_trial([]))
   }
 
-  Row { ran, void: endings.count(ending => ending is :void(_)) }
+  Row.of(endings)
 }

@@ -56,8 +56,8 @@ ConfirmOptions is cli.Cli {
   test as "--test NAME", runner as "--runner COMMAND", timeout as "--timeout SECONDS"
 }
 
-// Every trial is recorded.
-claim never uses Runner except [bench.Bench.try_once]
+// Every trial is recorded, apart from those of the test alone after a search.
+claim never uses Runner except [bench.Bench.try_once, bench.Bench.try_alone_again]
 
 const exit_damaged: u8 = 1
 const exit_refused: u8 = 2
@@ -136,6 +136,15 @@ fn search(history: History, victim: TestId, chosen: [Replay], take bench: Bench)
 
   for replay in chosen {
     conclusion = shrink.conclude(edit bench, replay.earlier)
+
+    // If a trial left something behind, such as a file, any ordering may have failed since.
+    if conclusion is :reproduced(_) {
+      again = bench.try_alone_again()
+      if again.ran.passed < bench.tries {
+        return print(report.no_conclusion_text(history, replay.failure, again))
+      }
+    }
+
     print(report.conclusion_text(history, victim, replay.failure, conclusion))
   }
 }

@@ -854,6 +854,7 @@ test "confirm prints what the trials showed, and logs each of them" with scenari
         ranbefore: trial 3, after 1 test: passed
         ranbefore: trial 4, after 2 tests: failed
         ranbefore: trial 5, after 1 test: failed
+        ranbefore: trial 6, alone: passed
 
         """,
     }
@@ -883,7 +884,12 @@ test "a trial is stopped after 600 seconds, or as --timeout says" with scenarios
     began = Clock.now()
     ran = run_confirm(["p v?"], "--runner hang --no-ending-fails {option}")
     expect ran.stdout.contains("  confirmed: p v\n  in full: 0 failed, 0 passed, 3 no ending\n")
-    expect ran.stderr.ends_with("trial 6, after 1 test, stopped at the timeout: no ending\n")
+    expect ran.stderr.lines()[5..] == [
+      "ranbefore: trial 6, after 1 test, stopped at the timeout: no ending",
+      "ranbefore: trial 7, alone: passed",
+      "ranbefore: trial 8, alone: passed",
+      "ranbefore: trial 9, alone: passed",
+    ]
     expect timeout * 3 <= Clock.now() - began < timeout * 3 + 1s
   })
 }

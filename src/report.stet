@@ -169,13 +169,23 @@ pub fn alone_text(history: History, victim: TestId, row: Row) -> Text {
   "{safe_name(history, victim)} alone: {row_text(row)}\n"
 }
 
+fn search_heading(history: History, failure: findings.Example) -> Text {
+  "from {example_text(history, failure)}:\n"
+}
+
+pub fn no_conclusion_text(history: History, failure: findings.Example, alone_again: Row) -> Text {
+  search_heading(history, failure)
+    + "  alone again: {row_text(alone_again)}\n"
+    + "  no conclusion: the runner may have to reset what tests leave behind\n"
+}
+
 pub fn conclusion_text(
   history: History,
   victim: TestId,
   failure: findings.Example,
   conclusion: Conclusion,
 ) -> Text {
-  var text = "from {example_text(history, failure)}:\n"
+  var text = search_heading(history, failure)
   match conclusion {
     :not_reproduced(row) => text.add("  not reproduced: {row_text(row)}\n")
     :reproduced(shrunk) => {

@@ -28,6 +28,8 @@ fn trials_to_confirm(polluters: [TestId], cleaners: [TestId] = []) -> Int {
       in_full: Row { ran: Tally { failed: 3 }, void: 0 },
       without: List.filled(polluters.size, passes),
     })
+
+    expect bench.try_alone_again() == passes
   }
 
   suite.trials
@@ -148,4 +150,14 @@ test "only the very first trial has to be valid" with Runner = Suite { polluters
   Runner.run.answer_next(:ok(:ran(:skipped)))
   Runner.run.answer_next(:ok(:void(:no_tests)))
   expect bench.row([]) == Row { ran: Tally { passed: 1, skipped: 1 }, void: 1 }
+}
+
+test "trials alone again are all new, however they end" with Runner = Suite { polluters: [1] } {
+  var bench = Bench(3, Settings {})
+  passes = bench.row([])
+  Runner.run.answer_next(:ok(:void(:no_tests)))
+  Runner.run.answer_next(:ok(:ran(:no_ending)))
+  expect bench.try_alone_again() == Row { ran: Tally { passed: 1, no_ending: 1 }, void: 1 }
+  expect bench.try_alone_again() == passes and bench.row([]) == passes
+  expect Runner.run.calls.size == 9
 }

@@ -180,3 +180,29 @@ from run 2 of build 1, worker w, pid 5:
   alone again: 0 failed, 1 passed, 1 skipped
   no conclusion: the runner may have to reset what tests leave behind
 END
+
+# Only the second search leaves a file behind, which garbles the test's ending when it's alone.
+suite 'p) p=1;; q) q=1; : > lock;; v) if [ "$p$q" ]; then r=fail; elif [ -e lock ]; then r=oops; fi;;'
+builds 13 p v!
+builds 8 q v!
+builds 20 v
+expect 0 <<END
+v alone: 0 failed, 3 passed
+from run 2 of build 1, worker w, pid 5:
+  confirmed: p v
+  in full: 3 failed, 0 passed
+  without p: 0 failed, 3 passed
+from run 2 of build 14, worker w, pid 5:
+  alone again: 0 failed, 0 passed, 3 void
+  no conclusion: the runner may have to reset what tests leave behind
+END
+
+# An ordering that isn't confirmed is checked too, and a damaged log still sets the exit code.
+suite 'p) p=1; : > core;; q) q=1;; v) if [ "$p$q" = 11 ]; then r=fail; elif [ -e core ]; then exit 9; fi;;'
+builds 1 '#' p q v!
+expect 1 <<END
+v alone: 0 failed, 3 passed
+from run 3 of build 1, worker w, pid 5:
+  alone again: 0 failed, 0 passed, 3 no ending
+  no conclusion: the runner may have to reset what tests leave behind
+END
