@@ -589,23 +589,65 @@ test "without --merge-params, each variant is a test of its own" with scenarios 
   })
 }
 
-test "a merged report has only short names, and is in their order" with scenarios {
-  names: List<Str> = [
-    "t[eur]", "t  [a[0]]", "t[]", "t", "[slow] t[a]", "t[a]x", "t]", "m.py::T::u[a b][c]",
-  ]
-
+// Each of eight tests fails in a build of its own. `totals` begin the findings, in order.
+fn expect_merged_failures(names: [Str], totals: [Str]) {
   var log = ""
   for build, name in names {
     log.add("@ranbefore {build} w 5 start {name}\n@ranbefore {build} w 5 fail {name}\n")
   }
 
-  totals: List<Str> = ["t: 4", "[slow] t[a]: 1", "m.py::T::u: 1", "t[a]x: 1", "t]: 1"]
   why = "  no suspect: it never passed, so there's nothing to compare"
   with_tool(() => {
     expect run_command("suspects - --merge-params", input: log).stdout
       == "Read 8 builds, 8 worker processes and 8 test runs.\n"
         + totals.map(total => "\n{total} failed, 0 passed\n{why}\n").join("")
   })
+}
+
+test "a merged report has only short names, and is in their order" with scenarios {
+  expect_merged_failures(
+    ["t[eur]", "t  [a[0]]", "t[]", "t", "[slow] t[a]", "t[a]x", "t]", "m.py::T::u[a b][c]"],
+    ["t: 4", "[slow] t[a]: 1", "m.py::T::u: 1", "t[a]x: 1", "t]: 1"],
+  )
+}
+
+test "tests with brackets in their paths aren't merged with each other" with scenarios {
+  var log = ""
+  for build in 1..=12 {
+    page = "app/[id]/page > renders [{if build % 2 == 1 { "dark" } else { "light" }}]"
+    cart = "app/[slug]/cart > totals [{if build % 2 == 1 { "eur" } else { "usd" }}]"
+    (first, second, ending) = if build <= 6 { (page, cart, "fail") } else { (cart, page, "pass") }
+    for event in ["start {first}", "pass {first}", "start {second}", "{ending} {second}"] {
+      log.add("@ranbefore {build} w 5 {event}\n")
+    }
+  }
+
+  command = "suspects - --merge-params --test 'app/[slug]/cart > totals [eur]'"
+  with_tool(() => {
+    expect run_command(command, input: log) == CommandResult {
+      stdout: """
+        Read 12 builds, 12 worker processes and 24 test runs.
+
+        app/[slug]/cart > totals: 6 failed, 6 passed
+          suspect 1: app/[id]/page > renders
+            strong evidence: 12 for, 0 against
+            after it    6 failed  0 passed
+            without it  0 failed  6 passed
+          orderings to try, each in a new process:
+            passes alone?  'app/[slug]/cart > totals'
+            fails?         'app/[id]/page > renders' 'app/[slug]/cart > totals'
+          shortest failure after suspect 1: run 2 of build 1, worker w, pid 5
+
+        """,
+    }
+  })
+}
+
+test "only the pairs at a name's end are dropped, if its brackets pair up" with scenarios {
+  expect_merged_failures(
+    ["t[a] [b[0]]", "t[a][b]", "t[[]", "t[a]b]", "u[1]x[a]", "u[1]x", "u[2]x [a]", "[id]/page [a]"],
+    ["t: 4", "u[1]x: 2", "[id]/page [a]: 1", "u[2]x: 1"],
+  )
 }
 
 test "--merge-params shortens the name given to --test" with scenarios {
