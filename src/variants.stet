@@ -6,7 +6,27 @@ import ./cuts
 import ./history { History, WorkerLife, keeps_stretches_together }
 import ./lives { Life, Run, TestId }
 
+// How many brackets are open before this position.
+spec fn depth(name: [u8], at: Int) -> Int {
+  name[..at].count(byte => byte == '[') - name[..at].count(byte => byte == ']')
+}
+
+spec fn pairs_up(name: [u8]) -> Bool {
+  depth(name, name.size) == 0 and every at in 0..=name.size { depth(name, at) >= 0 }
+}
+
+// The byte is outside every pair of brackets, and isn't a space.
+spec fn is_own_text(name: [u8], at: Int) -> Bool {
+  depth(name, at) == 0 and name[at] is not '[' | ' '
+}
+
 pub fn short_name(name: Str) -> Str {
+  // Nothing outside the brackets is lost, so tests that differ there are never merged.
+  claim result.bytes.is_prefix_of(name.bytes)
+  claim if pairs_up(name.bytes) {
+    every at in result.size..name.size { not is_own_text(name.bytes, at) }
+  }
+
   claim if name.bytes.find('[') is some(bracket) and bracket > 0 and name.bytes.last() == ']' {
     result.size <= bracket
       and result.bytes == name.bytes[..result.size]
