@@ -72,7 +72,7 @@ None.
 
 ### Merging variants
 - With `suspects --merge-params`, every test goes by its short name, as README.md defines it, and so
-  does the name given to `--test`. Only spaces are dropped before the `[`, and not tabs.
+  does the name given to `--test`. Only spaces are dropped before a `[`, and not tabs.
 - Lives are still rebuilt from whole names, so that rule 2 holds: one variant's ending never ends
   another's run. The lives, their cuts and the warnings are the same as without the option.
 - The other rules then apply to short names. So a streak can span variants, and a cut that hides any

@@ -102,12 +102,16 @@ To treat them as one test:
 
     out/ranbefore suspects ci.log --merge-params
 
-Tests then go by their **short names**. If a name ends in `]`, everything from its first `[` is
-dropped, along with any spaces just before that. So `test_price[eur]`, `test_price [a[0]]`,
-`test_price[]` and `test_price` are all `test_price`. A name that begins with `[`, or doesn't end in
-`]`, stays whole. A run of any variant is a run of that one test, and the report prints only short
-names. `--test` takes any variant's name. In the log, an ending still has to repeat its start's whole
-name.
+Tests then go by their **short names**. The pairs of square brackets at a name's end are dropped, with
+their contents and the spaces before each. So `test_price[eur]`, `test_price[a] [b[0]]`, `test_price[]`
+and `test_price` are all `test_price`, and `app/[id]/page > renders [dark]` is
+`app/[id]/page > renders`. A name that begins with `[`, or doesn't end in `]`, stays whole. A run of any
+variant is a run of that one test, and the report prints only short names. `--test` takes any variant's
+name. In the log, an ending still has to repeat its start's whole name.
+
+There's a limit where a name's brackets don't all pair up. If it ends in `]`, everything from its first
+`[` is dropped, with any spaces just before that. So `t[[]` is `t`, but `app/[id]/page [[]` is `app/`,
+and **can be merged with unrelated tests**.
 
 A test is never its own suspect, so **the option can't find one variant that breaks another** of the
 same test. Leave it out to look for that. `lives` and `confirm` don't take it, so give them a
@@ -181,7 +185,8 @@ Proved of the lives:
   runs here is counted.
 
 Proved of `--merge-params`:
-- A short name is as described above, and variants with the same one are one test.
+- A short name is as described above, and variants with the same one are one test. If a name's brackets
+  pair up, nothing outside them is dropped but spaces.
 - Each run of each variant is kept once, under its short name, in the same place in the same life and
   with the same outcome.
 - A test may have run before a life exactly when one of its variants may have.

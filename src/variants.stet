@@ -20,6 +20,34 @@ spec fn is_own_text(name: [u8], at: Int) -> Bool {
   depth(name, at) == 0 and name[at] is not '[' | ' '
 }
 
+// Returns none if the name's brackets don't pair up.
+fn end_of_own_text(name: [u8]) -> Size? {
+  claim (result is not none) == pairs_up(name)
+  claim if result is some(end) {
+    end <= name.size
+      and (end == 0 or is_own_text(name, end - 1))
+      and every at in end..name.size { not is_own_text(name, at) }
+  }
+
+  var open = 0, end: Size = 0
+  for at, byte in name {
+    invariant open == depth(name, at) and every done in 0..=at { depth(name, done) >= 0 }
+    invariant end <= at and (end == 0 or is_own_text(name, end - 1))
+    invariant every done in end..at { not is_own_text(name, done) }
+
+    match byte {
+      '[' => open += 1
+      ']' => open -= 1
+      else => if open == 0 and byte != ' ' { end = at + 1 }
+    }
+
+    prove open == depth(name, at + 1)
+    if open < 0 { return none }
+  }
+
+  if open == 0 { end } else { none }
+}
+
 pub fn short_name(name: Str) -> Str {
   // Nothing outside the brackets is lost, so tests that differ there are never merged.
   claim result.bytes.is_prefix_of(name.bytes)
@@ -28,15 +56,19 @@ pub fn short_name(name: Str) -> Str {
   }
 
   claim if name.bytes.find('[') is some(bracket) and bracket > 0 and name.bytes.last() == ']' {
-    result.size <= bracket
-      and result.bytes == name.bytes[..result.size]
-      and result.bytes.last() != ' '
-      and every at in result.size..bracket { name[at] == ' ' }
+    if pairs_up(name.bytes) {
+      result.is_empty() or is_own_text(name.bytes, result.size - 1)
+    } else {
+      result.size <= bracket
+        and result.bytes.last() != ' '
+        and every at in result.size..bracket { name[at] == ' ' }
+    }
   } else {
     result == name
   }
 
   if name.starts_with("[") or not name.ends_with("]") { return name }
+  if end_of_own_text(name) is some(end) { return name[..end] }
   (before, some(_)) = name.cut('[') else return name
   before.trim_end_chars(" ")
 }

@@ -1,10 +1,20 @@
 import ./examples { history_of, id }
 
-test "a short name stops at the first bracket, and has no spaces at its end" {
+test "a short name has no pairs of brackets or spaces at its end" {
   expect short_name(each("t[eur]", "t [a[0]]", "t  [a]", "t[]", "t[a b][c]", "t[[]", "t")) == "t"
   expect short_name("m.py::T::a b[é]") == "m.py::T::a b"
   expect short_name("t]é[a]") == "t]é"
   expect short_name("t\t [a]") == "t\t"
+}
+
+test "pairs that aren't at the end are kept" {
+  expect short_name("app/[id]/page > renders [dark]") == "app/[id]/page > renders"
+  expect short_name("app/[[...all]]/é[a] [b[0]]") == "app/[[...all]]/é"
+  expect short_name("t[a]\t[b]") == "t[a]\t"
+}
+
+test "a name whose brackets don't pair up stops at its first" {
+  expect short_name(each("t[a]b]", "t[a]b[[]", "t [a]b][[c]")) == "t"
 }
 
 test "a name stays whole if it begins with a bracket, or doesn't end in a pair" {
