@@ -294,8 +294,12 @@ fn search_round(samples: Samples, names: [Text], studied: TestId) -> Group? {
   Group { best: try leads.first(), alternatives: leads[1..] }
 }
 
-fn Group.has(self, test: TestId) -> Bool {
-  @best.test == test or @alternatives.any(lead => lead.test == test)
+// Returns whether the group has each test, indexed by TestId.
+fn Group.members(self, test_count: Size) -> List<Bool> {
+  var is_member = List.filled(test_count, false)
+  is_member[@best.test] = true
+  for lead in @alternatives { is_member[lead.test] = true }
+  is_member
 }
 
 // Returns a group for each strong lead. If there's none, it returns the best weak one's, if any.
@@ -312,8 +316,9 @@ pub fn search(samples: Samples, names: [Text], studied: TestId) -> List<Group> {
     }
 
     // Separate causes can have like scores. Each then belongs to the last round that lists it.
+    is_in_next = next.members(names.size)
     groups = groups.map(group => {
-      Group { ..group, alternatives: group.alternatives.filter(lead => not next.has(lead.test)) }
+      Group { ..group, alternatives: group.alternatives.filter(lead => not is_in_next[lead.test]) }
     })
 
     rest = rest.without(next.best.test)
