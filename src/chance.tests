@@ -59,3 +59,36 @@ test "large tables that mirror each other have the same chance" {
   other = Chance(Table { hits: 2000, misses: 2000, hits_with: 1700, misses_with: 500 })
   expect not one.exceeds(other) and not other.exceeds(one)
 }
+
+// Returns 1 if the first has the larger chance, 0 if they tie, and -1 otherwise.
+fn order(one: Table, other: Table) -> Int {
+  Int(Chance(one).exceeds(Chance(other))) - Int(Chance(other).exceeds(Chance(one)))
+}
+
+// The tests below would time out if they worked out the chance of one of these exactly.
+fn of_a_million(hits_with: Int, misses_with: Int, hits: Int = 500_000) -> Table {
+  Table { hits, misses: 1_000_000 - hits, hits_with, misses_with }
+}
+
+type Many = Int where 100_000 <= it <= 249_000
+type Few = Int where 2 <= it <= 1000
+
+test "huge tables whose chances nearly tie are put in order" (count: Many, ahead: Few) {
+  // Luck explains the same lead more easily when the test is in nearer half of the samples.
+  expect order(of_a_million(count + 1 + ahead, count + 1), of_a_million(count + ahead, count)) == 1
+}
+
+test "huge tables tie with their mirror images" (count: Many, ahead: Few, uneven: Few) {
+  hits = 500_000 - uneven
+  counts = of_a_million(count + ahead, count, hits)
+  hits_without = hits - counts.hits_with
+  expect order(counts, of_a_million(counts.misses - count, hits_without, counts.misses)) == 0
+  expect order(counts, of_a_million(counts.hits_with, hits_without, 2 * count + ahead)) == 0
+}
+
+test "huge tables with an even chance tie with each other" (one: Many, other: Many) {
+  coin = Table { hits: 1, misses: 1, hits_with: 1, misses_with: 0 }
+  expect order(of_a_million(one + 1, one), coin) == 0
+  expect order(of_a_million(one + 1, one), of_a_million(other + 1, other)) == 0
+  expect order(of_a_million(one + 1, 499_999 - one, hits: 2 * one + 1), coin) == 0
+}
