@@ -24,6 +24,7 @@ None.
 13. With `--merge-params`, each run of each variant is counted once, under its short name.
 14. Names go only where the runner says `"$@"`, or else to its one command.
 15. An ordering is confirmed only if the test always passed alone, both before and after its search.
+16. Being faster changes no report. An estimate only settles a comparison that its error can't change.
 
 ## Other rules
 - The log's format stays as README.md gives it, with no checksum or new field. Damage that reads as a

@@ -94,7 +94,9 @@ The format has no checksum, so there are two limits:
 
 On four cores, 1,000 builds of 5,000 tests on 8 workers (390 MB of logs) take 1.5 s and 160 MB. The
 time grows with the number of tests that ever failed. If all 5,000 did, it's 6 s, and if all of
-100,000 did, in 20 builds, it's two or three minutes.
+100,000 did, in 20 builds, it's two or three minutes. One test with a million runs, half of them
+failures, takes a second. But it can take minutes if two of its suspects have exactly the same chance
+by coincidence, and not because their counts are the same or symmetrical.
 
 ## Parametrized tests
 If each variant of a test has its own name, such as `test_price[eur]`, the evidence is spread thin.
@@ -237,6 +239,6 @@ The tests run the whole command on generated logs, two at a time, with damaged l
 without `--no-ending-fails` and `--merge-params`. They compare its counts, orderings, shortest failures
 and warnings with a separate model. They also check the ranking against whole-number arithmetic, look
 for planted faults in a million runs, tear a line and stop a log at every byte, time processes that
-repeat one test half a million times or are cut 100,000 times, and run the orderings that are proposed
-for example/.
+repeat one test half a million times or are cut 100,000 times, time reports in which very many suspects
+tie or nearly do, and run the orderings that are proposed for example/.
 `confirm` is checked against that model too, and is run with erratic fake runners and real ones.

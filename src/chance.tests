@@ -65,6 +65,42 @@ fn order(one: Table, other: Table) -> Int {
   Int(Chance(one).exceeds(Chance(other))) - Int(Chance(other).exceeds(Chance(one)))
 }
 
+test "every two small tables are ordered as their exact chances are" {
+  var tables = List<Table>()
+  for cells in 0..5.pow(4) {
+    (hits_with, misses_with) = (cells % 5, cells / 5 % 5)
+    (hits, misses) = (hits_with + cells / 25 % 5, misses_with + cells / 125)
+    tables.push(Table { hits, misses, hits_with, misses_with })
+  }
+
+  known = tables.filter(each => each.leans_to_hits()).map(each => (each, each.exact_chance()))
+  for (one, own) in known {
+    for (other, others) in known {
+      expect order(one, other)
+        == own.numerator.mul(others.denominator).compare(others.numerator.mul(own.denominator))
+    }
+  }
+}
+
+type Cell = Int where 0 <= it <= 1500
+
+fn expect_fine(counts: Table) {
+  expect counts.fine_chance().is_near(counts.exact_chance(), fine_bits - 28)
+}
+
+test "the fine chance is as near the exact one as its rounding allows" (cells: [Cell; 4]) {
+  [a, b, c, d] = cells
+  counts = Table { hits: a + b, misses: c + d, hits_with: a, misses_with: c }
+  for each in [counts, Table { ..counts, hits_with: b, misses_with: d }] {
+    if each.leans_to_hits() { expect_fine(each) }
+  }
+}
+
+test "the fine chance holds where its terms run out, and where its bits are dropped" {
+  hits_with = each(701, 750, 1000, 1499, 1500)
+  expect_fine(Table { hits: 1500, misses: 1500, hits_with, misses_with: each(0, 1, 700) })
+}
+
 // The tests below would time out if they worked out the chance of one of these exactly.
 fn of_a_million(hits_with: Int, misses_with: Int, hits: Int = 500_000) -> Table {
   Table { hits, misses: 1_000_000 - hits, hits_with, misses_with }
