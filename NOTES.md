@@ -64,7 +64,8 @@ None.
 - An alternative ("or else") is at most 20 times as likely to be chance as the test that it follows.
 - A weak suspect is only numbered if there's no strong one. A weak cleaner is only numbered if no run
   is against it.
-- Cleaners are sought for numbered suspects alone, in what ran since the suspect's last run.
+- Cleaners are sought for numbered suspects alone, in what ran since the suspect's last run. A streak
+  whose first run had one cleaner doesn't stand as a streak for the next.
 - An ordering that `suspects` proposes has at most 8 tests.
 - A printed ordering's names are quoted for a shell. A character that isn't safe to show is written
   there as `"$(printf '\011')"`, and in the rest of the report as U+FFFD.
@@ -78,6 +79,8 @@ None.
   another's run. The lives, their cuts and the warnings are the same as without the option.
 - The other rules then apply to short names. So a streak can span variants, and a cut that hides any
   variant hides the test, until one of them runs again.
+- If one variant always fails, a test that runs between it and the others may be accused. There's no
+  warning of that.
 
 ### Confirming
 - Only `confirm` runs anything. A trial runs the runner with an ordering's names as arguments. At the
@@ -94,13 +97,15 @@ None.
 - A failure's ordering has the other tests that ran earlier in its life, each once, where it last ran,
   and may have any length. If it always fails, tests are left out until no one more can be.
 - With three tries, one polluter among 1,000 earlier tests takes at most 50 trials, and two that are
-  both needed at most 100, counting the trials alone before and after.
+  both needed at most 100, counting the trials alone before and after. Other searches have no
+  limit, and one that needs hundreds of earlier tests takes thousands of trials.
 - `confirm` refuses if the test never failed, if the very first trial is void, or if a name in any of
   the chosen failures' orderings begins with `-`. The names are checked before anything is run.
 - A runner with no `"$@"` is also refused if an `&` after an escaped `>` begins a second command, as in
   `a \>& b`, since rule 14 comes first. Only a line feed counts as a line break in a runner.
 - A runner may begin with `$`, as `$PYTEST` does, even though it could expand to nothing.
-- A trial is void if the system can't pass its names, because one has a NUL or they're too long.
+- A trial is void if the system can't pass its names, because one has a NUL or they're too long. A
+  failure whose whole ordering can't be passed is therefore "not reproduced".
 - `--timeout` is a whole number, at least 1. The runner is killed with no warning, so it can't log an
   ending for the test that hung. It's also killed if it reads from the terminal.
 - The runner gets this program's folder and variables, apart from those that begin with `STET_`.
