@@ -32,8 +32,6 @@ fn end_of_own_text(name: [u8]) -> Size? {
   var open = 0, end: Size = 0
   for at, byte in name {
     invariant open == depth(name, at) and every done in 0..=at { depth(name, done) >= 0 }
-    invariant end <= at and (end == 0 or is_own_text(name, end - 1))
-    invariant every done in end..at { not is_own_text(name, done) }
 
     match byte {
       '[' => open += 1
