@@ -64,8 +64,8 @@ None.
 - An alternative ("or else") is at most 20 times as likely to be chance as the test that it follows.
 - A weak suspect is only numbered if there's no strong one. A weak cleaner is only numbered if no run
   is against it.
-- Cleaners are sought for numbered suspects alone, in what ran since the suspect's last run. A streak
-  whose first run had one cleaner doesn't stand as a streak for the next.
+- Cleaners are sought for numbered suspects alone, in what ran since the suspect's last run. A second
+  cleaner is missed if it only shows later in a streak that began after the first.
 - An ordering that `suspects` proposes has at most 8 tests.
 - A printed ordering's names are quoted for a shell. A character that isn't safe to show is written
   there as `"$(printf '\011')"`, and in the rest of the report as U+FFFD.
