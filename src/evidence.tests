@@ -1,4 +1,4 @@
-import ./examples { history_of, id }
+import ./shorthand { history_of, id }
 
 // Weighs the test p against the runs of the test v.
 fn evidence_in(builds: [Str]) -> Evidence {

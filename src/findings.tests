@@ -1,5 +1,5 @@
 import ./chance { Chance, Table }
-import ./examples { history_of, id }
+import ./shorthand { history_of, id, times }
 
 fn finding_for_v(history: History, settings: Settings = Settings {}) -> Finding {
   find(history, id(history, "v"), settings)[0]
@@ -34,7 +34,7 @@ test "a run with no ending is never the pass that a failure is compared with" {
 }
 
 test "retries of one failure are all counted, but don't make strong evidence" {
-  history = history_of(List.filled(9, "v"[..]) + ["p v! v! v! v! v!"])
+  history = history_of(times(9, "v") + ["p v! v! v! v! v!"])
   suspect = finding_for_v(history).causes[0].suspects.listed[0]
   expect suspect.evidence.after.failed == 5 and not suspect.is_strong
 }
@@ -45,17 +45,14 @@ test "a pass and then a failure in one process both weigh in the ranking" {
 
 // v fails one time in ten, wherever it is.
 test "running a suite twice in each process doesn't make a suspect" {
-  builds = List.filled(81, "v u v u"[..])
-    + List.filled(9, "v! u v u"[..])
-    + List.filled(9, "v u v! u"[..])
-    + ["v! u v! u"]
+  builds = times(81, "v u v u") + times(9, "v! u v u") + times(9, "v u v! u") + ["v! u v! u"]
   expect suspects(builds).is_empty()
 }
 
 test "a test isn't compared if every run that's known for it is on one side" {
   // The chance is 1 in 126, which is only strong if no other test was compared.
   (last, is_strong) = each(("q # v", true), ("v", false))
-  builds = List.filled(4, "q # p v!"[..]) + List.filled(3, "q # v"[..]) + ["q v", last]
+  builds = times(4, "q # p v!") + times(3, "q # v") + ["q v", last]
   expect finding_for_v(history_of(builds)).causes[0].suspects.best().is_strong == is_strong
 }
 
@@ -71,14 +68,15 @@ test "alternatives past the limit are counted" {
 }
 
 test "the runs that no cause explains are counted" {
-  builds = List.filled(9, ["p v!"[..], "q v!", "v", "v"]).flat_map(four => copy four[..]) + ["v!"]
+  round: List<Str> = ["p v!", "q v!", "v", "v"]
+  builds = round.repeat(9) + ["v!"]
   expect suspects(builds) == ["p 27-10", "q 27-10"]
   expect finding_for_v(history_of(builds)).unexplained == Tally { failed: 1, passed: 18 }
 }
 
 test "the tests that went wrong are listed, with the best explained first" {
-  builds = List.filled(9, "p strong!"[..])
-    + List.filled(9, "strong"[..])
+  builds = times(9, "p strong!")
+    + times(9, "strong")
     + ["p weak!", "weak", "broken!", "broken!", "dies?", "skips~"]
   history = history_of(builds)
   expect find(history, none, Settings {}).map(finding => history.name(finding.test))
@@ -93,14 +91,14 @@ test "tests that are explained equally well go by their failures, and then by na
 }
 
 fn cleaners(builds: [Str]) -> List<Text> {
-  history = history_of(builds + List.filled(20, "c v"[..]))
+  history = history_of(builds + times(20, "c v"))
   cause = finding_for_v(history).causes[0]
   expect history.name(cause.suspect()) == "p"
   cause.cleaners.map(ranking => ranking.shown(history))
 }
 
 test "a cleaner is judged only by the runs that came after the suspect" {
-  builds = List.filled(12, "p v!"[..]) + List.filled(9, "p c v"[..]) + ["p c v!", "p v"]
+  builds = times(12, "p v!") + times(9, "p c v") + ["p c v!", "p v"]
   expect cleaners(builds) == ["c 21-2"]
 }
 
@@ -111,16 +109,13 @@ test "a weak cleaner is only named if no run speaks against it" {
 
 test "a cleaner that fits every run is only strong if there are enough of them" {
   (passes, is_strong) = each((1, false), (3, true))
-  history = history_of(List.filled(12, "p v!"[..]) + List.filled(passes, "p c v"[..]) + ["v"])
+  history = history_of(times(12, "p v!") + times(passes, "p c v") + ["v"])
   expect finding_for_v(history).causes[0].cleaners[0].best().is_strong == is_strong
 }
 
 // After p, v passes one time in ten, wherever it is.
 test "running a test twice in each process doesn't make a cleaner" {
-  builds = List.filled(81, "p v! u v!"[..])
-    + List.filled(9, "p v u v!"[..])
-    + List.filled(9, "p v! u v"[..])
-    + ["p v u v"]
+  builds = times(81, "p v! u v!") + times(9, "p v u v!") + times(9, "p v! u v") + ["p v u v"]
   expect cleaners(builds).is_empty()
 }
 
@@ -133,9 +128,8 @@ test "a run with no ending doesn't make a cleaner" {
 }
 
 test "each of two cleaners is found" {
-  builds =
-    List.filled(12, ["p v!"[..], "p v!", "p c v", "p d v", "d v"]).flat_map(five => copy five[..])
-  expect cleaners(builds) == ["c 36-12", "d 36-12"]
+  round: List<Str> = ["p v!", "p v!", "p c v", "p d v", "d v"]
+  expect cleaners(round.repeat(12)) == ["c 36-12", "d 36-12"]
 }
 
 fn orderings_for(builds: [Str]) -> List<Text> {
@@ -151,7 +145,7 @@ test "a cleaner's alternatives get orderings too" {
 }
 
 test "a failure that needs two earlier tests gets an ordering with both, as they ran" {
-  builds = List.filled(9, "b v"[..]) + ["x a y b v!", "b z b a v!", "b a z v! v!"]
+  builds = times(9, "b v") + ["x a y b v!", "b z b a v!", "b a z v! v!"]
   expect orderings_for(builds) == ["alone: v", "suspect: a v", "suspect: z v", "accomplices: b a v"]
 }
 

@@ -1,4 +1,4 @@
-import ./examples
+import ./shorthand { history_of, id, times }
 import ./lives { Outcome, Run }
 
 const names: List<Text> = ["v", "e", "d", "c", "b", "a"]
@@ -26,8 +26,6 @@ fn found(hits: [Str], misses: [Str]) -> List<Text> {
     leads.map(lead => names[lead.test] + if lead.is_strong { "" } else { "?" }).join(" ")
   })
 }
-
-fn times(count: Size, sample: Str) -> List<Str> { List.filled(count, sample) }
 
 test "a bystander that's often with the cause isn't listed" {
   expect found(times(18, "ab") + times(2, "a"), times(4, "b") + times(30, "")) == ["a"]
@@ -133,11 +131,11 @@ type Letter = a | b | p | v
 
 test "a test is counted in just the samples that it ran before" (builds: List<List<Letter>>) {
   lives = ["v p"] + builds.map(letters => letters.map(letter => "{letter}").join(" "))
-  history = examples.history_of(lives.map(life => life[..]))
-  trials = evidence.trials_at(history, evidence.index(history)[examples.id(history, "v")])
-  for samples in [trials, evidence.trials_since(trials, examples.id(history, "p"))] {
-    expect presence(samples, history.names.size) == List.filled_by(history.names.size, id => {
-      samples.count(sample => sample.earlier.any(run => run.test == id))
+  history = history_of(lives.map(life => life[..]))
+  trials = evidence.trials_at(history, evidence.index(history)[id(history, "v")])
+  for samples in [trials, evidence.trials_since(trials, id(history, "p"))] {
+    expect presence(samples, history.names.size) == List.filled_by(history.names.size, test => {
+      samples.count(sample => sample.earlier.any(run => run.test == test))
     })
   }
 }
@@ -172,9 +170,9 @@ test "a test's counts are as if the runs that are not known for it had never bee
   builds: List<List<Word>>,
 ) {
   lives = ["v a b"] + builds.map(words => words.map(word => word.text).join(" "))
-  history = examples.history_of(lives.map(life => life[..]))
-  trials = evidence.trials_at(history, evidence.index(history)[examples.id(history, "v")])
-  for test in [examples.id(history, "a"), examples.id(history, "b")] {
+  history = history_of(lives.map(life => life[..]))
+  trials = evidence.trials_at(history, evidence.index(history)[id(history, "v")])
+  for test in [id(history, "a"), id(history, "b")] {
     known = trials.filter(trial => {
       trial.earlier.any(run => run.test == test) or not (trial.cut is some(cut) and cut.hides(test))
     })

@@ -2,7 +2,7 @@
 import io
 import tasks
 import server/scenarios { CommandResult, run_command, write_file }
-import ./examples { log_of }
+import ./shorthand { log_of, times }
 import ./model { Source, Step, Variant }
 
 const crash_log = """
@@ -152,7 +152,7 @@ test "a report shows each suspect's counts" with scenarios {
 
 test "separate causes are numbered, and alternatives follow them" with scenarios {
   with_tool(() => {
-    builds = List.filled(10, "p v!"[..]) + List.filled(6, "q r v!"[..]) + List.filled(20, "v"[..])
+    builds = times(10, "p v!") + times(6, "q r v!") + times(20, "v")
     expect suspects(builds) == """
       v: 16 failed, 20 passed
         suspect 1: p
@@ -231,7 +231,7 @@ test "a cleaner is shown under its suspect" with scenarios {
 test "cleaners are numbered within their suspect" with scenarios {
   with_tool(() => {
     round: List<Str> = ["p v!", "p v!", "p v!", "p v!", "q v!", "q v!", "q c v", "q d v"]
-    builds = List.filled(12, round + List.filled(9, "c d v"[..])).flat_map(each => copy each)
+    builds = (round + times(9, "c d v")).repeat(12)
     expect suspects(builds).lines().filter(line => line.starts_with("    cleaner"))
       == ["    cleaner 2.1: c", "    cleaner 2.2: d"]
   })
@@ -717,7 +717,7 @@ test "a merged cleaner has to follow the last of its suspect's variants" with sc
 }
 
 test "a merged test isn't its own suspect" with scenarios {
-  builds = List.filled(5, "v[a] v[b]!"[..]) + List.filled(5, "v[b] v[a]"[..])
+  builds = times(5, "v[a] v[b]!") + times(5, "v[b] v[a]")
   with_tool(() => {
     expect suspects(builds, "--merge-params")
       == "v: 5 failed, 15 passed\n  no suspect: no earlier test is linked to its failures"
@@ -746,7 +746,7 @@ test "a merged test has its variants' runs, however they ended" with scenarios {
 }
 
 test "variants that fail in a row are one streak" with scenarios {
-  builds = ["p[0] {"v[1]! v[2]! v[3]! ".repeat(4)}"[..]] + List.filled(12, "v[1]"[..])
+  builds = ["p[0] {"v[1]! v[2]! v[3]! ".repeat(4)}"[..]] + times(12, "v[1]")
   with_tool(() => {
     expect suspects(builds, "--merge-params").lines()[1..3]
       == ["  suspect 1: p", "    weak evidence, may be chance: 24 for, 0 against"]
@@ -857,7 +857,7 @@ test "a report with every kind of line agrees with the model" with scenarios {
 }
 
 // Stands for the shell and a runner. The command is "broken", "verbose", or how v ends after a test
-// whose name begins with p, which is "hang" or a mark from ./examples, such as "!".
+// whose name begins with p, which is "hang" or a mark from ./shorthand, such as "!".
 fn fake_shell() -> u8 {
   words = Env.args().map(word => "{word}")
   if words[1].contains("set -n") {
@@ -953,8 +953,7 @@ test "confirm refuses what it can't try, before it runs anything" with scenarios
     expect run_command("confirm - --test=-v --runner !", input: log_of(["-v!"]))
       == refusal("the runner could take the test -v as an option")
 
-    two_causes =
-      List.filled(10, "p v!"[..]) + List.filled(6, "-q v!"[..]) + List.filled(20, "v"[..])
+    two_causes = times(10, "p v!") + times(6, "-q v!") + times(20, "v")
     expect run_confirm(two_causes) == refusal("the runner could take the test -q as an option")
     for options in ["", "--runner ! --tries 0", "--runner ! --timeout 0"] {
       expect run_confirm(["p v!"], options).exit_code == 2

@@ -1,4 +1,4 @@
-import ./examples { history_of, id }
+import ./shorthand { history_of, id, times }
 
 // Shows each replay for v as its build, its run and its earlier tests, as in "1.3: p q".
 fn chosen(builds: [Str], settings: Settings = Settings {}) -> List<Text> {
@@ -33,9 +33,7 @@ test "a shorter failure that's not after the suspect is passed over" {
 }
 
 test "a later suspect's failure is known to be without those above it" {
-  builds = ["p q v!"[..], "p # q v!"]
-    + List.filled(12, "p v!"[..])
-    + List.filled(8, "a b q v!"[..])
-    + List.filled(14, "a b v"[..])
+  builds =
+    ["p q v!"[..], "p # q v!"] + times(12, "p v!") + times(8, "a b q v!") + times(14, "a b v")
   expect chosen(builds) == ["3.2: p", "15.4: a b q"]
 }

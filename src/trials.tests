@@ -1,4 +1,4 @@
-import ./examples { log_of }
+import ./shorthand { log_of }
 
 // Returns how a trial of "p v" ended, or why it's void.
 fn judged(chunks: [Str]) -> Text {

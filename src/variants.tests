@@ -1,4 +1,4 @@
-import ./examples { history_of, id }
+import ./shorthand { history_of, id }
 
 test "a short name has no pairs of brackets or spaces at its end" {
   expect short_name(each("t[eur]", "t [a[0]]", "t  [a]", "t[]", "t[a b][c]", "t[[]", "t")) == "t"

@@ -3,7 +3,7 @@
 # `confirm` prints.
 set -eu
 
-# `builds N TEST...` logs N more builds. As in src/examples.tests, "a!" fails, "a~" is skipped, "a?"
+# `builds N TEST...` logs N more builds. As in src/shorthand.tests, "a!" fails, "a~" is skipped, "a?"
 # has no ending, and "#" is a damaged line.
 builds() {
   copies=$1

@@ -28,6 +28,8 @@ pub fn log_of(builds: [Str]) -> Text {
   log
 }
 
+pub fn times(count: Size, build: Str) -> List<Str> { List.filled(count, build) }
+
 pub fn history_of(builds: [Str]) -> History {
   var reader = history.Reader()
   log = log_of(builds)
