@@ -144,7 +144,7 @@ test "a report shows each suspect's counts" with scenarios {
           passes alone?       v
           fails?              p v
           or only with help?  p q v
-        shortest failure after suspect 1: run 3 of build 1, worker gw0, pid 41
+        shortest failure after suspect 1: run 3 of build 1, worker w, pid 5
 
       """
   })
@@ -174,8 +174,8 @@ test "separate causes are numbered, and alternatives follow them" with scenarios
           fails?              q v
           fails?              r v
           or only with help?  q r v
-        shortest failure after suspect 1: run 2 of build 1, worker gw0, pid 41
-        shortest failure after suspect 2: run 3 of build 11, worker gw0, pid 41
+        shortest failure after suspect 1: run 2 of build 1, worker w, pid 5
+        shortest failure after suspect 2: run 3 of build 11, worker w, pid 5
       """
   })
 }
@@ -223,7 +223,7 @@ test "a cleaner is shown under its suspect" with scenarios {
           passes alone?  v
           fails?         p v
           passes again?  p c v
-        shortest failure after suspect 1: run 2 of build 1, worker gw0, pid 41
+        shortest failure after suspect 1: run 2 of build 1, worker w, pid 5
       """
   })
 }
@@ -312,29 +312,15 @@ test "a log that stops at any byte shows just what really ran" with scenarios {
   })
 }
 
-// Returns the report on a damaged log. Each pair is a number of builds, and the events that each of
-// them logs. "oops" is a stray line.
-fn report_on_damage(builds: [(Size, Str)], options: Str = "") -> Text {
-  var log = ""
-  for build, events in builds.flat_map(((copies, events)) => List.filled(copies, events)) {
-    for event in events.split_text(", ") {
-      log.add(
-        if event == "oops" { "@ranbefore oops\n" } else { "@ranbefore {build + 1} w 1 {event}\n" }
-      )
-    }
-  }
-
-  write_file("ci.log", log)
+fn report_on_damage(builds: [Str], options: Str = "") -> Text {
+  write_file("ci.log", log_of(builds))
   ran = run_command("suspects ci.log {options}")
   expect ran.exit_code == 1 and ran.stderr.contains("ci.log")
   ran.stdout
 }
 
 test "a stray line doesn't make a suspect of a test that ran before every run" with scenarios {
-  builds: List<(Size, Str)> = [
-    (20, "start p, pass p, start v, fail v, exit"),
-    (20, "start p, pass p, oops, start v, pass v, exit"),
-  ]
+  builds = times(20, "p v! exit") + times(20, "p stray v exit")
 
   with_tool(() => {
     expect report_on_damage(builds) == """
@@ -348,11 +334,7 @@ test "a stray line doesn't make a suspect of a test that ran before every run" w
 }
 
 test "a failure after a suspect and a cut is in a row of its own" with scenarios {
-  builds: List<(Size, Str)> = [
-    (6, "start p, pass p, start v, fail v, exit"),
-    (6, "start v, pass v, start p, pass p, exit"),
-    (2, "start p, pass p, oops, start v, fail v, exit"),
-  ]
+  builds = times(6, "p v! exit") + times(6, "v p exit") + times(2, "p stray v! exit")
 
   with_tool(() => {
     expect report_on_damage(builds) == """
@@ -367,21 +349,19 @@ test "a failure after a suspect and a cut is in a row of its own" with scenarios
         orderings to try, each in a new process:
           passes alone?  v
           fails?         p v
-        shortest failure after suspect 1: run 2 of build 1, worker w, pid 1
+        shortest failure after suspect 1: run 2 of build 1, worker w, pid 5
 
       """
   })
 }
 
 test "a cut costs nothing before a restart, or for a test that's named after it" with scenarios {
-  builds: List<(Size, Str)> = [
-    (6, "start p, pass p, start v, fail v, exit"),
-    (3, "start v, pass v, start p, pass p, exit"),
-    (1, "start p, pass p, oops, boot, start v, pass v, exit"),
-    (1, "start p, pass p, sta, crash, start v, pass v, exit"),
-    (1, "boot, oops, start v, pass v, start p, pass p, exit"),
-    (1, "start p, pass p, oops, start p, pass p, start v, fail v, exit"),
-  ]
+  builds = times(6, "p v! exit")
+    + times(3, "v p exit")
+    + times(1, "p stray | v exit")
+    + times(1, "p # crash v exit")
+    + times(1, "| stray v p exit")
+    + times(1, "p stray p v! exit")
 
   with_tool(() => {
     expect report_on_damage(builds) == """
@@ -395,21 +375,19 @@ test "a cut costs nothing before a restart, or for a test that's named after it"
         orderings to try, each in a new process:
           passes alone?  v
           fails?         p v
-        shortest failure after suspect 1: run 2 of build 1, worker w, pid 1
+        shortest failure after suspect 1: run 2 of build 1, worker w, pid 5
 
       """
   })
 }
 
 test "every kind of cut leaves a run not known, however it ended" with scenarios {
-  builds: List<(Size, Str)> = [
-    (6, "start p, pass p, start v, fail v, exit"),
-    (6, "start v, pass v, start p, pass p, exit"),
-    (1, "boot, sta, pass p, start v, fail v, exit"),
-    (1, "start p, pass p, oops, start a, pass a, oops, start v, pass v, exit"),
-    (1, "start p, start v, skip v, exit"),
-    (1, "start p, pass p, sta, start v, crash"),
-  ]
+  builds = times(6, "p v! exit")
+    + times(6, "v p exit")
+    + times(1, "| # pass:p v! exit")
+    + times(1, "p stray a stray v exit")
+    + times(1, "p? v~ exit")
+    + times(1, "p # v? crash")
 
   with_tool(() => {
     expect report_on_damage(builds, "--test v") == """
@@ -424,18 +402,14 @@ test "every kind of cut leaves a run not known, however it ended" with scenarios
         orderings to try, each in a new process:
           passes alone?  v
           fails?         p v
-        shortest failure after suspect 1: run 2 of build 1, worker w, pid 1
+        shortest failure after suspect 1: run 2 of build 1, worker w, pid 5
 
       """
   })
 }
 
 test "failures that a suspect may explain don't make a second suspect" with scenarios {
-  builds: List<(Size, Str)> = [
-    (12, "start p, pass p, start v, fail v, exit"),
-    (12, "start v, pass v, start p, pass p, start q, pass q, exit"),
-    (6, "start p, pass p, oops, start q, pass q, start v, fail v, exit"),
-  ]
+  builds = times(12, "p v! exit") + times(12, "v p q exit") + times(6, "p stray q v! exit")
 
   with_tool(() => {
     expect report_on_damage(builds) == """
@@ -450,20 +424,18 @@ test "failures that a suspect may explain don't make a second suspect" with scen
         orderings to try, each in a new process:
           passes alone?  v
           fails?         p v
-        shortest failure after suspect 1: run 2 of build 1, worker w, pid 1
+        shortest failure after suspect 1: run 2 of build 1, worker w, pid 5
 
       """
   })
 }
 
 test "a run that's not known for one suspect can be without another" with scenarios {
-  builds: List<(Size, Str)> = [
-    (12, "start p, pass p, start v, fail v, exit"),
-    (6, "start q, pass q, start v, fail v, exit"),
-    (12, "start v, pass v, start p, pass p, start q, pass q, exit"),
-    (2, "start p, pass p, oops, start v, fail v, exit"),
-    (1, "start q, pass q, oops, start v, fail v, exit"),
-  ]
+  builds = times(12, "p v! exit")
+    + times(6, "q v! exit")
+    + times(12, "v p q exit")
+    + times(2, "p stray v! exit")
+    + times(1, "q stray v! exit")
 
   with_tool(() => {
     expect report_on_damage(builds) == """
@@ -485,22 +457,20 @@ test "a run that's not known for one suspect can be without another" with scenar
           passes alone?  v
           fails?         p v
           fails?         q v
-        shortest failure after suspect 1: run 2 of build 1, worker w, pid 1
-        shortest failure after suspect 2: run 2 of build 13, worker w, pid 1
+        shortest failure after suspect 1: run 2 of build 1, worker w, pid 5
+        shortest failure after suspect 2: run 2 of build 13, worker w, pid 5
 
       """
   })
 }
 
 test "a cleaner's rows add up to the runs that are known to be after its suspect" with scenarios {
-  builds: List<(Size, Str)> = [
-    (10, "start p, pass p, start v, crash"),
-    (3, "start p, pass p, start c, pass c, start v, pass v, exit"),
-    (10, "start v, pass v, start p, pass p, exit"),
-    (1, "start p, pass p, oops, start c, pass c, start v, pass v, exit"),
-    (1, "start p, pass p, start c, pass c, oops, start v, pass v, exit"),
-    (1, "start p, pass p, oops, start v, crash"),
-  ]
+  builds = times(10, "p v? crash")
+    + times(3, "p c v exit")
+    + times(10, "v p exit")
+    + times(1, "p stray c v exit")
+    + times(1, "p c stray v exit")
+    + times(1, "p stray v? crash")
 
   with_tool(() => {
     expect report_on_damage(builds, "--no-ending-fails") == """
@@ -520,7 +490,7 @@ test "a cleaner's rows add up to the runs that are known to be after its suspect
           passes alone?  v
           fails?         p v
           passes again?  p c v
-        shortest failure after suspect 1: run 2 of build 1, worker w, pid 1
+        shortest failure after suspect 1: run 2 of build 1, worker w, pid 5
 
       """
   })
@@ -553,7 +523,7 @@ test "--merge-params makes one finding of a test's variants" with scenarios {
           orderings to try, each in a new process:
             passes alone?  receipt
             fails?         price receipt
-          shortest failure after suspect 1: run 2 of build 1, worker gw0, pid 41
+          shortest failure after suspect 1: run 2 of build 1, worker w, pid 5
 
         """,
     }
@@ -583,24 +553,26 @@ test "without --merge-params, each variant is a test of its own" with scenarios 
           fails?         'price[eur]' 'receipt[1]'
           fails?         'price[gbp]' 'receipt[1]'
           fails?         'price[usd]' 'receipt[1]'
-        shortest failure after suspect 1: run 2 of build 1, worker gw0, pid 41
+        shortest failure after suspect 1: run 2 of build 1, worker w, pid 5
 
       """
   })
 }
 
-// Each of eight tests fails in a build of its own. `totals` begin the findings, in order.
+// Each test fails in a build of its own. `totals` begin the findings, in order.
 fn expect_merged_failures(names: [Str], totals: [Str]) {
   var log = ""
   for build, name in names {
     log.add("@ranbefore {build} w 5 start {name}\n@ranbefore {build} w 5 fail {name}\n")
   }
 
+  summary = "Read {names.size.with_noun("build", "builds")}, "
+    + "{names.size.with_noun("worker process", "worker processes")} "
+    + "and {names.size.with_noun("test run", "test runs")}.\n"
   why = "  no suspect: it never passed, so there's nothing to compare"
   with_tool(() => {
     expect run_command("suspects - --merge-params", input: log).stdout
-      == "Read 8 builds, 8 worker processes and 8 test runs.\n"
-        + totals.map(total => "\n{total} failed, 0 passed\n{why}\n").join("")
+      == summary + totals.map(total => "\n{total} failed, 0 passed\n{why}\n").join("")
   })
 }
 
@@ -667,7 +639,7 @@ test "--merge-params shortens the name given to --test" with scenarios {
           orderings to try, each in a new process:
             passes alone?  v
             fails?         p v
-          shortest failure after suspect 1: run 2 of build 1, worker gw0, pid 41
+          shortest failure after suspect 1: run 2 of build 1, worker w, pid 5
         """
     expect run_command("suspects - --merge-params --test refund[1]", input: price_and_receipt())
       == refusal("the logs have no test named refund")
@@ -711,7 +683,7 @@ test "a merged cleaner has to follow the last of its suspect's variants" with sc
           passes alone?  v
           fails?         p v
           passes again?  p reset v
-        shortest failure after suspect 1: run 2 of build 1, worker gw0, pid 41
+        shortest failure after suspect 1: run 2 of build 1, worker w, pid 5
       """
   })
 }
@@ -740,7 +712,7 @@ test "a merged test has its variants' runs, however they ended" with scenarios {
         orderings to try, each in a new process:
           passes alone?  v
           fails?         p v
-        shortest failure after suspect 1: run 2 of build 1, worker gw0, pid 41
+        shortest failure after suspect 1: run 2 of build 1, worker w, pid 5
       """
   })
 }
@@ -754,12 +726,10 @@ test "variants that fail in a row are one streak" with scenarios {
 }
 
 test "one variant's ending doesn't end another's run, or hide the cut there" with scenarios {
-  builds: List<(Size, Str)> = [
-    (6, "start p[1], pass p[1], start v[1], fail v[1], exit"),
-    (6, "start v[2], pass v[2], start p[2], pass p[2], exit"),
-    (1, "start v[1], pass v[2], exit"),
-    (1, "start p[1], pass p[2], start v[1], fail v[1], exit"),
-  ]
+  builds = times(6, "p[1] v[1]! exit")
+    + times(6, "v[2] p[2] exit")
+    + times(1, "v[1]? pass:v[2] exit")
+    + times(1, "p[1]? pass:p[2] v[1]! exit")
 
   with_tool(() => {
     expect report_on_damage(builds, "--merge-params --test v") == """
@@ -774,7 +744,7 @@ test "one variant's ending doesn't end another's run, or hide the cut there" wit
         orderings to try, each in a new process:
           passes alone?  v
           fails?         p v
-        shortest failure after suspect 1: run 2 of build 1, worker w, pid 1
+        shortest failure after suspect 1: run 2 of build 1, worker w, pid 5
 
       """
   })
@@ -884,7 +854,7 @@ test "confirm prints what the trials showed, and logs each of them" with scenari
     expect run_confirm(["a p b v!"], "--runner ! --tries 1") == CommandResult {
       stdout: """
         v alone: 0 failed, 1 passed
-        from run 4 of build 1, worker gw0, pid 41:
+        from run 4 of build 1, worker w, pid 5:
           confirmed: p v
           in full: 1 failed, 0 passed
           without p: 0 failed, 1 passed

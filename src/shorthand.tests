@@ -1,26 +1,35 @@
-// Writes logs and histories for tests in a short form. Each text is the life of one process, in
-// a build of its own, and each word is a test: "a" passes, "a!" fails, "a~" is skipped and "a?" has
-// no ending. A "|" restarts the process, and a "#" is a damaged line, which cuts its life.
+// Writes logs and histories for tests in a short form. Each text is what one process logs, in a
+// build of its own, and each word is one of these:
+//
+//     a   a!   a~   a?    the test a passes, fails, is skipped or has no ending
+//     pass:a              its pass, with no start
+//     |   exit   crash    a restart, where | is a boot
+//     #                   a damaged line of this process's, which cuts its life
+//     stray               a damaged line that could be any process's
 import ./history { History }
 import ./lives { TestId }
+
+fn events_of(word: Str) -> List<Text> {
+  if word.strip_prefix("pass:") is some(name) { return ["pass {name}"] }
+  if word.strip_suffix("!") is some(name) { return ["start {name}", "fail {name}"] }
+  if word.strip_suffix("~") is some(name) { return ["start {name}", "skip {name}"] }
+  if word.strip_suffix("?") is some(name) { return ["start {name}"] }
+  match word {
+    "|" => ["boot"]
+    "exit" | "crash" => [word]
+    "#" => ["garbled"]
+    else => ["start {word}", "pass {word}"]
+  }
+}
 
 pub fn log_of(builds: [Str]) -> Text {
   var log = ""
   for build, words in builds {
-    prefix = "@ranbefore {build + 1} gw0 41"
     for word in words.words() {
-      if word == "#" {
-        log.add("{prefix} garbled\n")
-        continue
-      }
-
-      name = word.trim_suffix("!").trim_suffix("~").trim_suffix("?")
-      log.add(if word == "|" { "{prefix} boot\n" } else { "{prefix} start {name}\n" })
-      match word[name.size..] {
-        "!" => log.add("{prefix} fail {name}\n")
-        "~" => log.add("{prefix} skip {name}\n")
-        "" if word != "|" => log.add("{prefix} pass {name}\n")
-        else => {}
+      if word == "stray" {
+        log.add("@ranbefore oops\n")
+      } else {
+        for event in events_of(word) { log.add("@ranbefore {build + 1} w 5 {event}\n") }
       }
     }
   }
