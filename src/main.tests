@@ -106,3 +106,17 @@ test "a copy of a log doesn't add to the counts" with scenarios {
     expect twice.stdout == run_command("suspects logs").stdout and twice.exit_code == 1
   })
 }
+
+test "a process whose log is rotated loses its later runs, with a warning" with scenarios {
+  with_tool(() => {
+    write_file("rotated/a.log", log_of(["p"]))
+    write_file("rotated/b.log", log_of(["v!", "v"]))
+    expect run_command("suspects rotated") == CommandResult {
+      exit_code: 1,
+      stdout: "Read 2 builds, 2 worker processes and 2 test runs.\n"
+        + "No test failed or was left without an ending.\n",
+      stderr: "ranbefore: rotated/b.log:1: "
+        + "this process was in an earlier log, so its lines here aren't counted\n",
+    }
+  })
+}

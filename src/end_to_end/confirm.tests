@@ -78,6 +78,8 @@ test "confirm refuses what it can't try, before it runs anything" with scenarios
   with_tool(() => {
     expect run_confirm(["p"]) == refusal("the logs have no test named v")
     expect run_confirm(["p v?", "v"]) == refusal("v never failed in the logs")
+    expect run_confirm(["p v?", "p v?", "v p", "v p"]) == refusal("v never failed in the logs")
+    expect run_confirm(["-p v!", "v"]) == refusal("the runner could take the test -p as an option")
     expect run_command("confirm - --test=-v --runner !", input: log_of(["-v!"]))
       == refusal("the runner could take the test -v as an option")
 

@@ -1,5 +1,5 @@
 // Tests what `suspects` prints for logs with no damage.
-import server/scenarios { run_command }
+import server/scenarios { CommandResult, run_command }
 import ../main { suspects, with_tool }
 import ../shorthand { log_of, times }
 
@@ -122,5 +122,50 @@ test "a cleaner comes before its suspect's alternatives" with scenarios {
   with_tool(() => {
     shown = suspects(["p q v!", "p q c v", "v"])
     expect (try shown.find_bytes("cleaner 1.1: c")) < (try shown.find_bytes("or else: q"))
+  })
+}
+
+test "alternatives past the limit get no pair to try, but are still offered as help"
+    with scenarios {
+  log = log_of(times(7, "c a b v!") + times(7, "v c a b"))
+  with_tool(() => {
+    expect run_command("suspects - --alternatives 1", input: log) == CommandResult {
+      stdout: """
+        Read 14 builds, 14 worker processes and 56 test runs.
+
+        v: 7 failed, 7 passed
+          suspect 1: a
+            strong evidence: 14 for, 0 against
+            after it    7 failed  0 passed
+            without it  0 failed  7 passed
+          or else: b
+            strong evidence: 14 for, 0 against
+            after it    7 failed  0 passed
+            without it  0 failed  7 passed
+          or else 1 more test with much the same evidence (see --alternatives)
+          orderings to try, each in a new process:
+            passes alone?       v
+            fails?              a v
+            fails?              b v
+            or only with help?  c a b v
+          shortest failure after suspect 1: run 4 of build 1, worker w, pid 5
+
+        """,
+    }
+  })
+}
+
+test "a test that only lacked endings is reported, with no suspect" with scenarios {
+  with_tool(() => {
+    expect run_command("suspects -", input: log_of(["p v?", "p v?", "v p", "v p"]))
+      == CommandResult {
+        stdout: """
+          Read 4 builds, 4 worker processes and 8 test runs.
+
+          v: 0 failed, 2 passed, 2 no ending
+            no suspect: it never failed (to count a run with no ending as a failure, add --no-ending-fails)
+
+          """,
+      }
   })
 }
