@@ -56,35 +56,35 @@ pub fn index(history: History) -> List<List<Place>> {
 
 // One run of the test under study, with runs that came just before it in its process. Behind `cut`
 // are other tests that may have.
-pub data Trial { life: Size, at: Size, outcome: Outcome, earlier: [Run], cut: read Cut? = none }
+pub data Sample { life: Size, at: Size, outcome: Outcome, earlier: [Run], cut: read Cut? = none }
 
 // Returns the position in the life of the first of the earlier runs.
-fn Trial.start(self) -> Int { @at - @earlier.size }
+fn Sample.start(self) -> Int { @at - @earlier.size }
 
-// Whether this trial's earlier runs begin with all of the other's. A test can run very many times
+// Whether this sample's earlier runs begin with all of the other's. A test can run very many times
 // in one life, and then only what's new has to be searched.
-pub fn Trial.continues(self, other: Trial) -> Bool {
+pub fn Sample.continues(self, other: Sample) -> Bool {
   @life == other.life and other.at <= @at and @start() == other.start()
 }
 
-// Trials from one life agree on what ran at each position in it.
-pub spec fn are_consistent(trials: [Trial]) -> Bool {
-  every one in trials {
-    every other in trials {
+// Samples from one life agree on what ran at each position in it.
+pub spec fn are_consistent(samples: [Sample]) -> Bool {
+  every one in samples {
+    every other in samples {
       if one.life == other.life { agree(one, other) }
     }
   }
 }
 
-spec fn agree(one: Trial, other: Trial) -> Bool {
+spec fn agree(one: Sample, other: Sample) -> Bool {
   every at in max(one.start(), other.start())..min(one.at, other.at) {
     one.earlier[at - one.start()] == other.earlier[at - other.start()]
   }
 }
 
-spec fn trial_at(history: History, place: Place) -> Trial {
+spec fn sample_at(history: History, place: Place) -> Sample {
   runs = history.lives.get(place.life)?.life.runs else []
-  Trial {
+  Sample {
     life: place.life,
     at: place.at,
     outcome: runs.get(place.at)?.outcome else :no_ending,
@@ -93,13 +93,13 @@ spec fn trial_at(history: History, place: Place) -> Trial {
   }
 }
 
-pub spec fn trials_of(history: History, places: [Place]) -> [Trial] {
-  places.map(place => trial_at(history, place))
+pub spec fn samples_of(history: History, places: [Place]) -> [Sample] {
+  places.map(place => sample_at(history, place))
 }
 
-pub fn trials_at(history: History, places: [Place]) -> List<Trial> {
+pub fn samples_at(history: History, places: [Place]) -> List<Sample> {
   from history
-  claim result == trials_of(history, places) and are_consistent(result)
+  claim result == samples_of(history, places) and are_consistent(result)
   claim every i, place in places {
     result[i].life == place.life
       and result[i].outcome == history.lives[place.life].life.runs[place.at].outcome
@@ -108,7 +108,7 @@ pub fn trials_at(history: History, places: [Place]) -> List<Trial> {
 
   places.map(place => {
     runs = history.lives[place.life].life.runs[..]
-    Trial {
+    Sample {
       life: place.life,
       at: place.at,
       outcome: runs[place.at].outcome,
@@ -122,54 +122,54 @@ pub spec fn includes(runs: [Run], test: TestId) -> Bool {
   any run in runs { run.test == test }
 }
 
-// The log shows that the test didn't run before the trial.
-pub spec fn is_without(trial: Trial, test: TestId) -> Bool {
-  not includes(trial.earlier, test) and not cuts.is_hidden(trial.cut, test)
+// The log shows that the test didn't run before the sample.
+pub spec fn is_without(sample: Sample, test: TestId) -> Bool {
+  not includes(sample.earlier, test) and not cuts.is_hidden(sample.cut, test)
 }
 
-// The test ran before the trial only if a cut wasn't a restart.
-pub spec fn is_not_known(trial: Trial, test: TestId) -> Bool {
-  not includes(trial.earlier, test) and cuts.is_hidden(trial.cut, test)
+// The test ran before the sample only if a cut wasn't a restart.
+pub spec fn is_not_known(sample: Sample, test: TestId) -> Bool {
+  not includes(sample.earlier, test) and cuts.is_hidden(sample.cut, test)
 }
 
-fn Trial.is_cut_off_from(self, test: TestId) -> Bool { @cut is some(cut) and cut.hides(test) }
+fn Sample.is_cut_off_from(self, test: TestId) -> Bool { @cut is some(cut) and cut.hides(test) }
 
-// Returns the position of the test's last run among each trial's earlier runs.
-fn last_runs(trials: [Trial], test: TestId) -> List<Int?> {
-  proved require are_consistent(trials)
-  claim result.size == trials.size
-  claim every i, trial in trials {
-    result[i] == trial.earlier.find_last_where(run => run.test == test)
+// Returns the position of the test's last run among each sample's earlier runs.
+fn last_runs(samples: [Sample], test: TestId) -> List<Int?> {
+  proved require are_consistent(samples)
+  claim result.size == samples.size
+  claim every i, sample in samples {
+    result[i] == sample.earlier.find_last_where(run => run.test == test)
   }
 
   var positions = List<Int?>()
-  for i, trial in trials {
-    (searched, so_far): (Int, Int?) = if i > 0 and trial.continues(trials[i - 1]) {
-      (trials[i - 1].earlier.size, positions[i - 1])
+  for i, sample in samples {
+    (searched, so_far): (Int, Int?) = if i > 0 and sample.continues(samples[i - 1]) {
+      (samples[i - 1].earlier.size, positions[i - 1])
     } else {
       (0, none)
     }
 
-    found = trial.earlier[searched..].find_last_where(run => run.test == test)
+    found = sample.earlier[searched..].find_last_where(run => run.test == test)
     positions.push(found.map(at => searched + at) else so_far)
   }
 
   positions
 }
 
-// Returns the trials that came after the test, and those that are known not to have.
-pub fn split(take trials: List<Trial>, test: TestId) -> (List<Trial>, List<Trial>) {
-  proved require are_consistent(trials)
-  claim result.0 == (old trials).filter(trial => includes(trial.earlier, test))
-  claim result.1 == (old trials).filter(trial => is_without(trial, test))
+// Returns the samples that came after the test, and those that are known not to have.
+pub fn split(take samples: List<Sample>, test: TestId) -> (List<Sample>, List<Sample>) {
+  proved require are_consistent(samples)
+  claim result.0 == (old samples).filter(sample => includes(sample.earlier, test))
+  claim result.1 == (old samples).filter(sample => is_without(sample, test))
 
-  var after = List<Trial>(), without = List<Trial>()
-  positions = last_runs(trials, test)
-  for i, trial in trials {
+  var after = List<Sample>(), without = List<Sample>()
+  positions = last_runs(samples, test)
+  for i, sample in samples {
     if positions[i] is not none {
-      after.push(trial)
-    } else if not trial.is_cut_off_from(test) {
-      without.push(trial)
+      after.push(sample)
+    } else if not sample.is_cut_off_from(test) {
+      without.push(sample)
     }
   }
 
@@ -184,28 +184,28 @@ pub spec fn follows_last(between: [Run], runs: [Run], test: TestId) -> Bool {
     and not includes(between, test)
 }
 
-pub spec fn since(trials: [Trial], suspect: TestId) -> [Trial] {
-  trials.filter(trial => includes(trial.earlier, suspect)).map(trial => {
-    last = trial.earlier.find_last_where(run => run.test == suspect) else -1
-    Trial { ..trial, earlier: trial.earlier[last + 1..], cut: none }
+pub spec fn since(samples: [Sample], suspect: TestId) -> [Sample] {
+  samples.filter(sample => includes(sample.earlier, suspect)).map(sample => {
+    last = sample.earlier.find_last_where(run => run.test == suspect) else -1
+    Sample { ..sample, earlier: sample.earlier[last + 1..], cut: none }
   })
 }
 
-// Keeps the trials that came after the suspect, each with only what ran since. A cleaner is no use
+// Keeps the samples that came after the suspect, each with only what ran since. A cleaner is no use
 // before the suspect, or if the suspect ran again after it, so no cut can hide one.
-pub fn trials_since(trials: [Trial], suspect: TestId) -> List<Trial> {
-  proved require are_consistent(trials)
-  spec after = trials.filter(trial => includes(trial.earlier, suspect))
-  claim result == since(trials, suspect) and result.size == after.size and are_consistent(result)
-  claim every i, trial in result {
-    trial.outcome == after[i].outcome and follows_last(trial.earlier, after[i].earlier, suspect)
+pub fn samples_since(samples: [Sample], suspect: TestId) -> List<Sample> {
+  proved require are_consistent(samples)
+  spec after = samples.filter(sample => includes(sample.earlier, suspect))
+  claim result == since(samples, suspect) and result.size == after.size and are_consistent(result)
+  claim every i, sample in result {
+    sample.outcome == after[i].outcome and follows_last(sample.earlier, after[i].earlier, suspect)
   }
 
-  var kept = List<Trial>()
-  positions = last_runs(trials, suspect)
-  for i, trial in trials {
+  var kept = List<Sample>()
+  positions = last_runs(samples, suspect)
+  for i, sample in samples {
     if positions[i] is some(last) {
-      kept.push(Trial { ..trial, earlier: trial.earlier[last + 1..], cut: none })
+      kept.push(Sample { ..sample, earlier: sample.earlier[last + 1..], cut: none })
     }
   }
 
@@ -214,11 +214,12 @@ pub fn trials_since(trials: [Trial], suspect: TestId) -> List<Trial> {
 
 pub data Tally { failed: Int = 0, passed: Int = 0, no_ending: Int = 0, skipped: Int = 0 }
 
-pub spec fn is_tally_of(tally: Tally, trials: [Trial], is_counted: fn(Trial) -> Bool) -> Bool {
-  tally.failed == trials.count(trial => is_counted(trial) and trial.outcome == :failed)
-    and tally.passed == trials.count(trial => is_counted(trial) and trial.outcome == :passed)
-    and tally.no_ending == trials.count(trial => is_counted(trial) and trial.outcome == :no_ending)
-    and tally.skipped == trials.count(trial => is_counted(trial) and trial.outcome == :skipped)
+pub spec fn is_tally_of(tally: Tally, samples: [Sample], is_counted: fn(Sample) -> Bool) -> Bool {
+  tally.failed == samples.count(sample => is_counted(sample) and sample.outcome == :failed)
+    and tally.passed == samples.count(sample => is_counted(sample) and sample.outcome == :passed)
+    and tally.no_ending
+      == samples.count(sample => is_counted(sample) and sample.outcome == :no_ending)
+    and tally.skipped == samples.count(sample => is_counted(sample) and sample.outcome == :skipped)
 }
 
 fn Tally.add(edit self, outcome: Outcome) {
@@ -230,22 +231,22 @@ fn Tally.add(edit self, outcome: Outcome) {
   }
 }
 
-pub fn tally(trials: [Trial]) -> Tally {
-  claim is_tally_of(result, trials, _ => true)
+pub fn tally(samples: [Sample]) -> Tally {
+  claim is_tally_of(result, samples, _ => true)
 
   var total = Tally {}
-  for trial in trials { total.add(trial.outcome) }
+  for sample in samples { total.add(sample.outcome) }
   total
 }
 
-// How the trials ended when some test was among their earlier runs, when it's known not to have
+// How the samples ended when some test was among their earlier runs, when it's known not to have
 // run before them, and when a cut leaves that open.
 pub data Evidence { after: Tally, without: Tally, not_known: Tally = Tally {} }
 
-pub spec fn is_exact(evidence: Evidence, trials: [Trial], test: TestId) -> Bool {
-  is_tally_of(evidence.after, trials, trial => includes(trial.earlier, test))
-    and is_tally_of(evidence.without, trials, trial => is_without(trial, test))
-    and is_tally_of(evidence.not_known, trials, trial => is_not_known(trial, test))
+pub spec fn is_exact(evidence: Evidence, samples: [Sample], test: TestId) -> Bool {
+  is_tally_of(evidence.after, samples, sample => includes(sample.earlier, test))
+    and is_tally_of(evidence.without, samples, sample => is_without(sample, test))
+    and is_tally_of(evidence.not_known, samples, sample => is_not_known(sample, test))
 }
 
 pub spec fn adds_up_to(evidence: Evidence, total: Tally) -> Bool {
@@ -256,56 +257,58 @@ pub spec fn adds_up_to(evidence: Evidence, total: Tally) -> Bool {
     and after.skipped + without.skipped + not_known.skipped == total.skipped
 }
 
-pub fn weigh(trials: [Trial], test: TestId) -> Evidence {
-  proved require are_consistent(trials)
-  claim is_exact(result, trials, test)
+pub fn weigh(samples: [Sample], test: TestId) -> Evidence {
+  proved require are_consistent(samples)
+  claim is_exact(result, samples, test)
 
   var after = Tally {}, without = Tally {}, not_known = Tally {}
-  positions = last_runs(trials, test)
-  for i, trial in trials {
+  positions = last_runs(samples, test)
+  for i, sample in samples {
     if positions[i] is not none {
-      after.add(trial.outcome)
-    } else if trial.is_cut_off_from(test) {
-      not_known.add(trial.outcome)
+      after.add(sample.outcome)
+    } else if sample.is_cut_off_from(test) {
+      not_known.add(sample.outcome)
     } else {
-      without.add(trial.outcome)
+      without.add(sample.outcome)
     }
   }
 
   Evidence { after, without, not_known }
 }
 
-pub proof fn has_each_run_once(evidence: Evidence, trials: [Trial], test: TestId, total: Tally) {
-  require is_exact(evidence, trials, test) and is_tally_of(total, trials, _ => true)
+pub proof fn has_each_run_once(evidence: Evidence, samples: [Sample], test: TestId, total: Tally) {
+  require is_exact(evidence, samples, test) and is_tally_of(total, samples, _ => true)
   claim adds_up_to(evidence, total)
-  claim if every trial in trials { trial.cut is none } { evidence.not_known == Tally {} }
+  claim if every sample in samples { sample.cut is none } { evidence.not_known == Tally {} }
 
   Evidence { after, without, not_known } = evidence
-  has_each_ending_once(trials, test, :failed, after.failed, without.failed, not_known.failed)
-  has_each_ending_once(trials, test, :passed, after.passed, without.passed, not_known.passed)
+  has_each_ending_once(samples, test, :failed, after.failed, without.failed, not_known.failed)
+  has_each_ending_once(samples, test, :passed, after.passed, without.passed, not_known.passed)
   has_each_ending_once(
-    trials, test, :no_ending, after.no_ending, without.no_ending, not_known.no_ending,
+    samples, test, :no_ending, after.no_ending, without.no_ending, not_known.no_ending,
   )
-  has_each_ending_once(trials, test, :skipped, after.skipped, without.skipped, not_known.skipped)
+  has_each_ending_once(samples, test, :skipped, after.skipped, without.skipped, not_known.skipped)
 }
 
 proof fn has_each_ending_once(
-  trials: [Trial],
+  samples: [Sample],
   test: TestId,
   outcome: Outcome,
   after: Int,
   without: Int,
   not_known: Int,
 ) {
-  require after == trials.count(trial => includes(trial.earlier, test) and trial.outcome == outcome)
-  require without == trials.count(trial => is_without(trial, test) and trial.outcome == outcome)
-  require not_known == trials.count(trial => is_not_known(trial, test) and trial.outcome == outcome)
-  claim after + without + not_known == trials.count(trial => trial.outcome == outcome)
-  claim if every trial in trials { trial.cut is none } { not_known == 0 }
+  require after
+    == samples.count(sample => includes(sample.earlier, test) and sample.outcome == outcome)
+  require without == samples.count(sample => is_without(sample, test) and sample.outcome == outcome)
+  require not_known
+    == samples.count(sample => is_not_known(sample, test) and sample.outcome == outcome)
+  claim after + without + not_known == samples.count(sample => sample.outcome == outcome)
+  claim if every sample in samples { sample.cut is none } { not_known == 0 }
 }
 
-pub proof fn since_is_after(trials: [Trial], suspect: TestId, after: Tally) {
-  require is_tally_of(after, trials, trial => includes(trial.earlier, suspect))
-  claim is_tally_of(after, since(trials, suspect), _ => true)
-  claim every trial in since(trials, suspect) { trial.cut is none }
+pub proof fn since_is_after(samples: [Sample], suspect: TestId, after: Tally) {
+  require is_tally_of(after, samples, sample => includes(sample.earlier, suspect))
+  claim is_tally_of(after, since(samples, suspect), _ => true)
+  claim every sample in since(samples, suspect) { sample.cut is none }
 }

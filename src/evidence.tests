@@ -4,7 +4,7 @@ import ./shorthand { history_of, id }
 fn evidence_in(builds: [Str]) -> Evidence {
   history = history_of(builds)
   places = index(history)
-  weigh(trials_at(history, places[id(history, "v")]), id(history, "p"))
+  weigh(samples_at(history, places[id(history, "v")]), id(history, "p"))
 }
 
 test "each run is counted on one side, by its outcome" {

@@ -1,7 +1,7 @@
 // Works out, for each test that went wrong, which earlier tests to suspect.
 import parallel
 import ./evidence {
-  Evidence, Place, Tally, Trial, are_consistent, includes, is_not_known, is_without,
+  Evidence, Place, Tally, Sample, are_consistent, includes, is_not_known, is_without,
 }
 import ./history { History }
 import ./leads
@@ -72,37 +72,37 @@ pub fn Finding.orderings(self) -> List<Ordering> {
   all
 }
 
-spec fn is_weighed(trial: Trial, test: TestId, settings: Settings) -> Bool {
-  settings.verdict(trial.outcome) != :neither and not is_not_known(trial, test)
+spec fn is_weighed(sample: Sample, test: TestId, settings: Settings) -> Bool {
+  settings.verdict(sample.outcome) != :neither and not is_not_known(sample, test)
 }
 
 // A run speaks for an accusation if it had the `effect` after the test, or the opposite without it.
-spec fn is_for(trial: Trial, test: TestId, effect: Verdict, settings: Settings) -> Bool {
-  is_weighed(trial, test, settings)
-    and (settings.verdict(trial.outcome) == effect) == includes(trial.earlier, test)
+spec fn is_for(sample: Sample, test: TestId, effect: Verdict, settings: Settings) -> Bool {
+  is_weighed(sample, test, settings)
+    and (settings.verdict(sample.outcome) == effect) == includes(sample.earlier, test)
 }
 
 spec fn has_exact_counts(
   accusation: Accusation,
-  trials: [Trial],
+  samples: [Sample],
   effect: Verdict,
   settings: Settings,
 ) -> Bool {
-  evidence.is_exact(accusation.evidence, trials, accusation.test)
+  evidence.is_exact(accusation.evidence, samples, accusation.test)
     and accusation.runs_for
-      == trials.count(trial => is_for(trial, accusation.test, effect, settings))
-    and accusation.runs_against == trials.count(trial => {
-      is_weighed(trial, accusation.test, settings)
-        and not is_for(trial, accusation.test, effect, settings)
+      == samples.count(sample => is_for(sample, accusation.test, effect, settings))
+    and accusation.runs_against == samples.count(sample => {
+      is_weighed(sample, accusation.test, settings)
+        and not is_for(sample, accusation.test, effect, settings)
     })
 }
 
-fn accuse(lead: leads.Lead, trials: [Trial], effect: Verdict, settings: Settings) -> Accusation {
+fn accuse(lead: leads.Lead, samples: [Sample], effect: Verdict, settings: Settings) -> Accusation {
   require effect != :neither
-  proved require are_consistent(trials)
-  claim result.test == lead.test and has_exact_counts(result, trials, effect, settings)
+  proved require are_consistent(samples)
+  claim result.test == lead.test and has_exact_counts(result, samples, effect, settings)
 
-  counts = evidence.weigh(trials, lead.test)
+  counts = evidence.weigh(samples, lead.test)
   for_failure = settings.failures(counts.after) + counts.without.passed
   for_pass = counts.after.passed + settings.failures(counts.without)
   (runs_for, runs_against) = if effect == :failure {
@@ -120,61 +120,61 @@ fn accuse(lead: leads.Lead, trials: [Trial], effect: Verdict, settings: Settings
   }
 }
 
-spec fn has_witness(test: TestId, trials: [Trial], effect: Verdict, settings: Settings) -> Bool {
-  any trial in trials {
-    settings.verdict(trial.outcome) == effect and includes(trial.earlier, test)
+spec fn has_witness(test: TestId, samples: [Sample], effect: Verdict, settings: Settings) -> Bool {
+  any sample in samples {
+    settings.verdict(sample.outcome) == effect and includes(sample.earlier, test)
   }
 }
 
-fn samples_of(trials: [Trial], effect: Verdict, settings: Settings) -> leads.Samples {
-  claim every hit in result.hits { trials.has(hit) and settings.verdict(hit.outcome) == effect }
-  claim every trial in result.misses { trials.has(trial) }
+fn samples_of(samples: [Sample], effect: Verdict, settings: Settings) -> leads.Samples {
+  claim every hit in result.hits { samples.has(hit) and settings.verdict(hit.outcome) == effect }
+  claim every sample in result.misses { samples.has(sample) }
   claim every hit in result.repeated_hits {
-    trials.has(hit) and settings.verdict(hit.outcome) == effect
+    samples.has(hit) and settings.verdict(hit.outcome) == effect
   }
 
-  claim every trial in result.repeated_misses { trials.has(trial) }
+  claim every sample in result.repeated_misses { samples.has(sample) }
 
-  var samples = leads.Samples { hits: [], misses: [] }, previous: (Size, Verdict)? = none
-  for trial in trials {
-    verdict = settings.verdict(trial.outcome)
+  var sides = leads.Samples { hits: [], misses: [] }, previous: (Size, Verdict)? = none
+  for sample in samples {
+    verdict = settings.verdict(sample.outcome)
     if verdict == :neither { continue }
-    is_repeat = previous == (trial.life, verdict)
-    previous = (trial.life, verdict)
+    is_repeat = previous == (sample.life, verdict)
+    previous = (sample.life, verdict)
     match (verdict == effect, is_repeat) {
-      (true, false) => samples.hits.push(trial)
-      (true, true) => samples.repeated_hits.push(trial)
-      (false, false) => samples.misses.push(trial)
-      (false, true) => samples.repeated_misses.push(trial)
+      (true, false) => sides.hits.push(sample)
+      (true, true) => sides.repeated_hits.push(sample)
+      (false, false) => sides.misses.push(sample)
+      (false, true) => sides.repeated_misses.push(sample)
     }
   }
 
-  samples
+  sides
 }
 
-// Ranks the tests after which the studied test's trials tend to have the `effect`.
+// Ranks the tests after which the studied test's samples tend to have the `effect`.
 fn rank(
   names: [Text],
   studied: TestId,
-  trials: [Trial],
+  samples: [Sample],
   effect: Verdict,
   settings: Settings,
 ) -> List<Ranking> {
   require effect != :neither
-  proved require are_consistent(trials)
+  proved require are_consistent(samples)
   claim every ranking in result {
     every accusation in ranking.listed {
       accusation.test != studied
-        and has_witness(accusation.test, trials, effect, settings)
-        and has_exact_counts(accusation, trials, effect, settings)
+        and has_witness(accusation.test, samples, effect, settings)
+        and has_exact_counts(accusation, samples, effect, settings)
     }
   }
 
-  samples = samples_of(trials, effect, settings)
-  leads.search(samples, names, studied).map(group => {
+  sides = samples_of(samples, effect, settings)
+  leads.search(sides, names, studied).map(group => {
     alternatives = group.alternatives.first_items(settings.max_alternatives)
     Ranking {
-      listed: ([group.best] + alternatives).map(lead => accuse(lead, trials, effect, settings)),
+      listed: ([group.best] + alternatives).map(lead => accuse(lead, samples, effect, settings)),
       unlisted: group.alternatives.size - alternatives.size,
     }
   })
@@ -206,138 +206,138 @@ spec fn is_in_order(runs: [Run], first: TestId, second: TestId) -> Bool {
   any at, run in runs { run.test == first and includes(runs[at + 1..], second) }
 }
 
-spec fn passed_after_both(trials: [Trial], first: TestId, second: TestId) -> Bool {
-  any trial in trials {
-    trial.outcome == :passed and is_in_order(trial.earlier, first, second)
+spec fn passed_after_both(samples: [Sample], first: TestId, second: TestId) -> Bool {
+  any sample in samples {
+    sample.outcome == :passed and is_in_order(sample.earlier, first, second)
   }
 }
 
 // The cleaner is another test, and a run passed after it with no run of the suspect between them.
-spec fn may_undo(cleaner: TestId, suspect: TestId, trials: [Trial], settings: Settings) -> Bool {
-  cleaner != suspect and has_witness(cleaner, evidence.since(trials, suspect), :pass, settings)
+spec fn may_undo(cleaner: TestId, suspect: TestId, samples: [Sample], settings: Settings) -> Bool {
+  cleaner != suspect and has_witness(cleaner, evidence.since(samples, suspect), :pass, settings)
 }
 
 fn find_cleaners(
   names: [Text],
   victim: TestId,
-  trials: [Trial],
+  samples: [Sample],
   suspect: TestId,
   settings: Settings,
 ) -> List<Ranking> {
-  proved require are_consistent(trials)
+  proved require are_consistent(samples)
   claim every ranking in result {
     every cleaner in ranking.listed {
-      has_exact_counts(cleaner, evidence.since(trials, suspect), :pass, settings)
-        and passed_after_both(trials, suspect, cleaner.test)
+      has_exact_counts(cleaner, evidence.since(samples, suspect), :pass, settings)
+        and passed_after_both(samples, suspect, cleaner.test)
         and cleaner.test != victim
-        and may_undo(cleaner.test, suspect, trials, settings)
+        and may_undo(cleaner.test, suspect, samples, settings)
     }
   }
 
-  since = evidence.trials_since(trials, suspect)
+  since = evidence.samples_since(samples, suspect)
   rankings = rank(names, victim, since, :pass, settings)
   prove every ranking in rankings {
-    every cleaner in ranking.listed { passed_after_both(trials, suspect, cleaner.test) }
+    every cleaner in ranking.listed { passed_after_both(samples, suspect, cleaner.test) }
   }
 
   // Some test is always between a suspect and a few passes, so a weak lead has to fit every run.
   rankings.filter(ranking => ranking.best().is_strong or ranking.best().runs_against == 0)
 }
 
-spec fn is_failure_with(trial: Trial, suspect: TestId, settings: Settings) -> Bool {
-  settings.verdict(trial.outcome) == :failure and includes(trial.earlier, suspect)
+spec fn is_failure_with(sample: Sample, suspect: TestId, settings: Settings) -> Bool {
+  settings.verdict(sample.outcome) == :failure and includes(sample.earlier, suspect)
 }
 
 // Each ordering is drawn from a life in which the victim's run ended as the ordering predicts.
 spec fn is_from_a_life(
   ordering: Ordering,
   victim: TestId,
-  trials: [Trial],
+  samples: [Sample],
   settings: Settings,
 ) -> Bool {
-  any trial in trials {
-    ordering.replays(trial, victim)
-      and settings.verdict(trial.outcome)
+  any sample in samples {
+    ordering.replays(sample, victim)
+      and settings.verdict(sample.outcome)
         == if ordering.purpose == :cleaner { :pass } else { :failure }
   }
 }
 
 proof fn two_in_order(
   ordering: Ordering,
-  trial: Trial,
+  sample: Sample,
   suspect: TestId,
   cleaner: TestId,
   victim: TestId,
 ) {
   claim if ordering.tests == [suspect, cleaner, victim]
-      and is_in_order(trial.earlier, suspect, cleaner) {
-    ordering.replays(trial, victim)
+      and is_in_order(sample.earlier, suspect, cleaner) {
+    ordering.replays(sample, victim)
   }
 }
 
 fn cause_of(
   victim: TestId,
-  trials: [Trial],
+  samples: [Sample],
   take suspects: Ranking,
   take cleaners: List<Ranking>,
   settings: Settings,
 ) -> Cause {
-  proved require are_consistent(trials)
+  proved require are_consistent(samples)
   proved require every suspect in suspects.listed {
-    has_witness(suspect.test, trials, :failure, settings)
+    has_witness(suspect.test, samples, :failure, settings)
   }
 
   proved require every ranking in cleaners {
     every cleaner in ranking.listed {
-      passed_after_both(trials, suspects.best().test, cleaner.test)
+      passed_after_both(samples, suspects.best().test, cleaner.test)
     }
   }
 
   claim every ordering in result.orderings {
-    ordering.tests.size <= 8 and is_from_a_life(ordering, victim, trials, settings)
+    ordering.tests.size <= 8 and is_from_a_life(ordering, victim, samples, settings)
   }
 
   claim result.suspects == old suspects and result.cleaners == old cleaners
-  claim any trial in trials {
-    is_failure_with(trial, result.suspect(), settings)
-      and trial.life == result.shortest_failure.life
-      and trial.earlier.size == result.shortest_failure.tests_before
+  claim any sample in samples {
+    is_failure_with(sample, result.suspect(), settings)
+      and sample.life == result.shortest_failure.life
+      and sample.earlier.size == result.shortest_failure.tests_before
   }
 
-  claim every trial in trials {
-    if is_failure_with(trial, result.suspect(), settings) {
-      result.shortest_failure.tests_before <= trial.earlier.size
+  claim every sample in samples {
+    if is_failure_with(sample, result.suspect(), settings) {
+      result.shortest_failure.tests_before <= sample.earlier.size
     }
   }
 
-  (after, _) = evidence.split(trials, suspects.best().test)
-  failures = after.filter(trial => settings.verdict(trial.outcome) == :failure)
+  (after, _) = evidence.split(samples, suspects.best().test)
+  failures = after.filter(sample => settings.verdict(sample.outcome) == :failure)
   shortest =
-    failures.min_by(trial => trial.earlier.size) else panic("a suspect ran before some failure")
+    failures.min_by(sample => sample.earlier.size) else panic("a suspect ran before some failure")
 
   // What ran before a life's first failure ran before its others too.
   var first_failures = copy failures
-  first_failures.dedup_by(trial => trial.life)
-  first_failures.sort_by(trial => trial.earlier.size)
+  first_failures.dedup_by(sample => sample.life)
+  first_failures.sort_by(sample => sample.earlier.size)
   suspect_ids = suspects.listed.map(each => each.test)
   cleaner_ids = cleaners.flat_map(ranking => ranking.listed.map(each => each.test))
   proposed = orderings.for_cause(victim, suspect_ids, cleaner_ids, first_failures)
-  prove every id in suspect_ids { has_witness(id, trials, :failure, settings) }
-  prove every id in cleaner_ids { passed_after_both(trials, suspect_ids[0], id) }
-  prove every ordering in proposed { is_from_a_life(ordering, victim, trials, settings) } by {
-    prove every trial in trials {
-      if ordering.purpose == :suspect and includes(trial.earlier, ordering.tests[0]) {
-        ordering.replays(trial, victim)
+  prove every id in suspect_ids { has_witness(id, samples, :failure, settings) }
+  prove every id in cleaner_ids { passed_after_both(samples, suspect_ids[0], id) }
+  prove every ordering in proposed { is_from_a_life(ordering, victim, samples, settings) } by {
+    prove every sample in samples {
+      if ordering.purpose == :suspect and includes(sample.earlier, ordering.tests[0]) {
+        ordering.replays(sample, victim)
       }
     }
 
-    prove every trial in trials {
+    prove every sample in samples {
       if ordering.purpose == :cleaner
-          and is_in_order(trial.earlier, ordering.tests[0], ordering.tests[1]) {
-        ordering.replays(trial, victim)
+          and is_in_order(sample.earlier, ordering.tests[0], ordering.tests[1]) {
+        ordering.replays(sample, victim)
       }
     } by {
-      two_in_order(ordering, trial, ordering.tests[0], ordering.tests[1], victim)
+      two_in_order(ordering, sample, ordering.tests[0], ordering.tests[1], victim)
     }
   }
 
@@ -349,17 +349,17 @@ fn cause_of(
   }
 }
 
-// The rules for suspects and cleaners. `trials` are all the runs of the victim.
+// The rules for suspects and cleaners. `samples` are all the runs of the victim.
 spec fn is_fair(
   cause: Cause,
   history: History,
   victim: TestId,
-  trials: [Trial],
+  samples: [Sample],
   settings: Settings,
 ) -> Bool {
   (every suspect in cause.suspects.listed {
     suspect.test != victim
-      and has_exact_counts(suspect, trials, :failure, settings)
+      and has_exact_counts(suspect, samples, :failure, settings)
       and any place: Place {
         is_failure_after(history, place, suspect.test, victim, settings)
       }
@@ -367,9 +367,9 @@ spec fn is_fair(
     and every ranking in cause.cleaners {
       every cleaner in ranking.listed {
         cleaner.test != victim
-          and may_undo(cleaner.test, cause.suspect(), trials, settings)
+          and may_undo(cleaner.test, cause.suspect(), samples, settings)
           and ran_between(history, cause.suspect(), cleaner.test, victim)
-          and has_exact_counts(cleaner, evidence.since(trials, cause.suspect()), :pass, settings)
+          and has_exact_counts(cleaner, evidence.since(samples, cause.suspect()), :pass, settings)
       }
     }
 }
@@ -392,42 +392,42 @@ spec fn has_shortest_failure(
 // All that's proved of a finding. `places` are those of its test's runs.
 spec fn is_sound(finding: Finding, history: History, places: [Place], settings: Settings) -> Bool {
   if not evidence.lists_runs(history, finding.test, places) { return false }
-  trials = evidence.trials_of(history, places)
-  evidence.is_tally_of(finding.total, trials, _ => true)
-    and evidence.is_tally_of(finding.unexplained, trials, trial => {
-      every cause in finding.causes { is_without(trial, cause.suspect()) }
+  samples = evidence.samples_of(history, places)
+  evidence.is_tally_of(finding.total, samples, _ => true)
+    and evidence.is_tally_of(finding.unexplained, samples, sample => {
+      every cause in finding.causes { is_without(sample, cause.suspect()) }
     })
     and every cause in finding.causes {
-      is_fair(cause, history, finding.test, trials, settings)
+      is_fair(cause, history, finding.test, samples, settings)
         and rows_add_up(cause, finding.total)
         and has_shortest_failure(cause, history, finding.test, settings)
         and every ordering in cause.orderings {
-          ordering.tests.size <= 8 and is_from_a_life(ordering, finding.test, trials, settings)
+          ordering.tests.size <= 8 and is_from_a_life(ordering, finding.test, samples, settings)
         }
     }
 }
 
-spec fn without_any(trials: [Trial], causes: [Cause]) -> [Trial] {
-  trials.filter(trial => every cause in causes { is_without(trial, cause.suspect()) })
+spec fn without_any(samples: [Sample], causes: [Cause]) -> [Sample] {
+  samples.filter(sample => every cause in causes { is_without(sample, cause.suspect()) })
 }
 
-proof fn one_more_cause(trials: [Trial], causes: [Cause], next: Cause) {
-  claim without_any(trials, causes + [next])
-    == without_any(trials, causes).filter(trial => is_without(trial, next.suspect()))
+proof fn one_more_cause(samples: [Sample], causes: [Cause], next: Cause) {
+  claim without_any(samples, causes + [next])
+    == without_any(samples, causes).filter(sample => is_without(sample, next.suspect()))
 
-  if trials.size > 0 { one_more_cause(trials[..trials.size - 1], causes, next) }
+  if samples.size > 0 { one_more_cause(samples[..samples.size - 1], causes, next) }
 }
 
-fn unexplained_by(causes: [Cause], trials: [Trial]) -> List<Trial> {
-  from trials
-  proved require are_consistent(trials)
-  claim result == without_any(trials, causes)
+fn unexplained_by(causes: [Cause], samples: [Sample]) -> List<Sample> {
+  from samples
+  proved require are_consistent(samples)
+  claim result == without_any(samples, causes)
 
-  var rest = copy trials
+  var rest = copy samples
   for done, cause in causes {
-    invariant rest == without_any(trials, causes[..done]) and are_consistent(rest)
+    invariant rest == without_any(samples, causes[..done]) and are_consistent(rest)
 
-    proof one_more_cause(trials, causes[..done], cause)
+    proof one_more_cause(samples, causes[..done], cause)
     rest = evidence.split(rest, cause.suspect()).1
   }
 
@@ -449,21 +449,21 @@ proof fn rows_are_complete(
   cause: Cause,
   history: History,
   victim: TestId,
-  trials: [Trial],
+  samples: [Sample],
   total: Tally,
   settings: Settings,
 ) {
-  require is_fair(cause, history, victim, trials, settings)
-    and evidence.is_tally_of(total, trials, _ => true)
+  require is_fair(cause, history, victim, samples, settings)
+    and evidence.is_tally_of(total, samples, _ => true)
   claim rows_add_up(cause, total)
 
   prove every suspect in cause.suspects.listed { evidence.adds_up_to(suspect.evidence, total) } by {
-    evidence.has_each_run_once(suspect.evidence, trials, suspect.test, total)
+    evidence.has_each_run_once(suspect.evidence, samples, suspect.test, total)
   }
 
   spec after = cause.suspects.best().evidence.after
-  spec since = evidence.since(trials, cause.suspect())
-  evidence.since_is_after(trials, cause.suspect(), after)
+  spec since = evidence.since(samples, cause.suspect())
+  evidence.since_is_after(samples, cause.suspect(), after)
   prove every ranking in cause.cleaners {
     every cleaner in ranking.listed {
       cleaner.evidence.not_known == Tally {} and evidence.adds_up_to(cleaner.evidence, after)
@@ -477,18 +477,18 @@ fn investigate(history: History, victim: TestId, places: [Place], settings: Sett
   proved require evidence.lists_runs(history, victim, places)
   claim result.test == victim and is_sound(result, history, places, settings)
 
-  trials = evidence.trials_at(history, places)
-  prove are_consistent(trials)
-  causes = rank(history.names, victim, trials, :failure, settings).map(suspects => {
-    cleaners = find_cleaners(history.names, victim, trials, suspects.best().test, settings)
-    cause_of(victim, trials, suspects, cleaners, settings)
+  samples = evidence.samples_at(history, places)
+  prove are_consistent(samples)
+  causes = rank(history.names, victim, samples, :failure, settings).map(suspects => {
+    cleaners = find_cleaners(history.names, victim, samples, suspects.best().test, settings)
+    cause_of(victim, samples, suspects, cleaners, settings)
   })
 
   prove every cause in causes {
     every suspect in cause.suspects.listed {
       (any place: Place {
         is_failure_after(history, place, suspect.test, victim, settings)
-      }) and has_exact_counts(suspect, trials, :failure, settings)
+      }) and has_exact_counts(suspect, samples, :failure, settings)
     }
   }
 
@@ -496,23 +496,23 @@ fn investigate(history: History, victim: TestId, places: [Place], settings: Sett
     every ranking in cause.cleaners {
       every cleaner in ranking.listed {
         ran_between(history, cause.suspect(), cleaner.test, victim)
-          and has_exact_counts(cleaner, evidence.since(trials, cause.suspect()), :pass, settings)
+          and has_exact_counts(cleaner, evidence.since(samples, cause.suspect()), :pass, settings)
       }
     }
   }
 
-  prove every cause in causes { is_fair(cause, history, victim, trials, settings) }
+  prove every cause in causes { is_fair(cause, history, victim, samples, settings) }
   prove every cause in causes { has_shortest_failure(cause, history, victim, settings) }
 
-  total = evidence.tally(trials)
+  total = evidence.tally(samples)
   prove every cause in causes { rows_add_up(cause, total) } by {
-    rows_are_complete(cause, history, victim, trials, total, settings)
+    rows_are_complete(cause, history, victim, samples, total, settings)
   }
 
   Finding {
     test: victim,
     total,
-    unexplained: evidence.tally(unexplained_by(causes, trials)),
+    unexplained: evidence.tally(unexplained_by(causes, samples)),
     causes,
   }
 }
@@ -525,7 +525,7 @@ spec fn ever_went_wrong(history: History, test: Int) -> Bool {
 }
 
 fn went_wrong(history: History, places: [Place]) -> Bool {
-  evidence.trials_at(history, places).any(trial => trial.outcome is :failed | :no_ending)
+  evidence.samples_at(history, places).any(sample => sample.outcome is :failed | :no_ending)
 }
 
 // Tests with a strong suspect come first, and then those with a weak one.

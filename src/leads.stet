@@ -5,7 +5,7 @@
 // somewhat linked to its failures. The search therefore works in rounds. Each one takes the best
 // lead and sets aside the samples that it may have been in, and the next has to explain the rest.
 import ./chance { Chance, Table }
-import ./evidence { Trial, are_consistent, includes }
+import ./evidence { Sample, are_consistent, includes }
 import ./lives { TestId }
 
 // A lead is strong if luck would give one as good, among all the tests tried, less than once in
@@ -18,10 +18,10 @@ const alternative_ratio = 20
 // The runs of the test under study, in order. A repeat ended the same way as the one before it in
 // its process.
 pub data Samples {
-  hits: List<Trial>,
-  misses: List<Trial>,
-  repeated_hits: List<Trial> = [],
-  repeated_misses: List<Trial> = [],
+  hits: List<Sample>,
+  misses: List<Sample>,
+  repeated_hits: List<Sample> = [],
+  repeated_misses: List<Sample> = [],
 }
 
 pub spec fn Samples.are_consistent(self) -> Bool {
@@ -31,7 +31,7 @@ pub spec fn Samples.are_consistent(self) -> Bool {
     and are_consistent(@repeated_misses)
 }
 
-pub spec fn Samples.all_hits(self) -> [Trial] { @hits + @repeated_hits }
+pub spec fn Samples.all_hits(self) -> [Sample] { @hits + @repeated_hits }
 
 fn Samples.without(take self, test: TestId) -> Samples {
   proved require @are_consistent()
@@ -53,17 +53,17 @@ pub data Group { best: Lead, alternatives: List<Lead> }
 
 // Whether a test may be a lead at all. The test under study may not, since retries would make its
 // failures look like its own doing.
-pub spec fn is_eligible(test: TestId, hits: [Trial], studied: TestId) -> Bool {
+pub spec fn is_eligible(test: TestId, hits: [Sample], studied: TestId) -> Bool {
   test != studied and any hit in hits { includes(hit.earlier, test) }
 }
 
-pub spec fn all_eligible(group: Group, hits: [Trial], studied: TestId) -> Bool {
+pub spec fn all_eligible(group: Group, hits: [Sample], studied: TestId) -> Bool {
   is_eligible(group.best.test, hits, studied)
     and every lead in group.alternatives { is_eligible(lead.test, hits, studied) }
 }
 
 // Returns how many of the samples each test is in, indexed by TestId.
-fn presence(samples: [Trial], test_count: Size) -> List<Int> {
+fn presence(samples: [Sample], test_count: Size) -> List<Int> {
   claim result.size == test_count
   claim every id, count in result {
     if count > 0 {
@@ -96,7 +96,7 @@ fn presence(samples: [Trial], test_count: Size) -> List<Int> {
 }
 
 // Returns how many of the samples are "not known" for each test, indexed by TestId.
-fn doubts(samples: [Trial], test_count: Size) -> List<Int> {
+fn count_not_known(samples: [Sample], test_count: Size) -> List<Int> {
   var counts = List.filled(test_count, 0)
   var named_at = List.filled(test_count, 0), ran_in = List.filled(test_count, -1)
   after_cuts = samples.filter_map(sample => (sample, try sample.cut))
@@ -128,7 +128,7 @@ fn doubts(samples: [Trial], test_count: Size) -> List<Int> {
 }
 
 // A streak is a sample and its repeats. Returns the last run of each.
-fn last_of_streaks(firsts: [Trial], repeats: [Trial]) -> List<Trial> {
+fn last_of_streaks(firsts: [Sample], repeats: [Sample]) -> List<Sample> {
   var lasts = copy firsts
   for repeat in repeats {
     streak = firsts.partition_point(first => (first.life, first.at) < (repeat.life, repeat.at)) - 1
@@ -141,27 +141,27 @@ fn last_of_streaks(firsts: [Trial], repeats: [Trial]) -> List<Trial> {
 // How many samples are known for a test, and how many of those it's in.
 data Share { known: Int, present: Int }
 
-// Every test's share of some samples. `doubts` is none if no sample follows a cut.
-data Census { size: Size, presence: List<Int>, doubts: List<Int>? }
+// Every test's share of some samples. `not_known` is none if no sample follows a cut.
+data Census { size: Size, presence: List<Int>, not_known: List<Int>? }
 
-fn Census.new(samples: [Trial], test_count: Size) -> Census {
+fn Census.new(samples: [Sample], test_count: Size) -> Census {
   has_cuts = samples.any(sample => sample.cut is not none)
   Census {
     size: samples.size,
     presence: presence(samples, test_count),
-    doubts: if has_cuts { doubts(samples, test_count) } else { none },
+    not_known: if has_cuts { count_not_known(samples, test_count) } else { none },
   }
 }
 
 fn Census.share(self, test: Size) -> Share {
-  not_known = if @doubts is some(counts) { counts[test] } else { 0 }
+  not_known = if @not_known is some(counts) { counts[test] } else { 0 }
   Share { known: @size - not_known, present: @presence[test] }
 }
 
 // The hits or the misses. `lasts` are the last runs of the streaks, which only matter after a cut.
 data Side { firsts: Census, repeats: Census?, lasts: Census? }
 
-fn Side.new(firsts: [Trial], repeats: [Trial], test_count: Size) -> Side {
+fn Side.new(firsts: [Sample], repeats: [Sample], test_count: Size) -> Side {
   claim every id in 0..test_count {
     if result.firsts.presence[id] > 0
         or (result.repeats is some(census) and census.presence[id] > 0) {
@@ -174,7 +174,7 @@ fn Side.new(firsts: [Trial], repeats: [Trial], test_count: Size) -> Side {
   var side = Side { firsts: Census(firsts, test_count), repeats: none, lasts: none }
   if repeats.is_empty() { return side }
   side.repeats = Census(repeats, test_count)
-  if side.firsts.doubts is not none {
+  if side.firsts.not_known is not none {
     side.lasts = Census(last_of_streaks(firsts, repeats), test_count)
   }
 

@@ -10,9 +10,9 @@ fn runs_of(samples: [Str]) -> List<List<Run>> {
   }))
 }
 
-fn in_own_lives(samples: [List<Run>]) -> List<Trial> {
+fn in_own_lives(samples: [List<Run>]) -> List<Sample> {
   List.filled_by(samples.size, life => {
-    Trial { life, at: samples[life].size, outcome: :passed, earlier: samples[life] }
+    Sample { life, at: samples[life].size, outcome: :passed, earlier: samples[life] }
   })
 }
 
@@ -132,8 +132,8 @@ type Letter = a | b | p | v
 test "a test is counted in just the samples that it ran before" (builds: List<List<Letter>>) {
   lives = ["v p"] + builds.map(letters => letters.map(letter => "{letter}").join(" "))
   history = history_of(lives.map(life => life[..]))
-  trials = evidence.trials_at(history, evidence.index(history)[id(history, "v")])
-  for samples in [trials, evidence.trials_since(trials, id(history, "p"))] {
+  whole = evidence.samples_at(history, evidence.index(history)[id(history, "v")])
+  for samples in [whole, evidence.samples_since(whole, id(history, "p"))] {
     expect presence(samples, history.names.size) == List.filled_by(history.names.size, test => {
       samples.count(sample => sample.earlier.any(run => run.test == test))
     })
@@ -150,9 +150,9 @@ table Word | text: Str {
 }
 
 // Returns the runs that didn't end like the one before them in their life, and those that did.
-fn by_streak(trials: [Trial], outcome: Outcome) -> (List<Trial>, List<Trial>) {
-  var firsts = List<Trial>(), repeats = List<Trial>()
-  for streak in trials.chunks_by(trial => (trial.life, trial.outcome)) {
+fn by_streak(samples: [Sample], outcome: Outcome) -> (List<Sample>, List<Sample>) {
+  var firsts = List<Sample>(), repeats = List<Sample>()
+  for streak in samples.chunks_by(sample => (sample.life, sample.outcome)) {
     if streak[0].outcome != outcome { continue }
     firsts.push(streak[0])
     repeats.extend(streak[1..])
@@ -161,9 +161,9 @@ fn by_streak(trials: [Trial], outcome: Outcome) -> (List<Trial>, List<Trial>) {
   (firsts, repeats)
 }
 
-fn share_of(trials: [Trial], test: TestId) -> Share {
-  present = trials.count(trial => trial.earlier.any(run => run.test == test))
-  Share { known: trials.size, present }
+fn share_of(samples: [Sample], test: TestId) -> Share {
+  present = samples.count(sample => sample.earlier.any(run => run.test == test))
+  Share { known: samples.size, present }
 }
 
 test "a test's counts are as if the runs that are not known for it had never been" (
@@ -171,16 +171,17 @@ test "a test's counts are as if the runs that are not known for it had never bee
 ) {
   lives = ["v a b"] + builds.map(words => words.map(word => word.text).join(" "))
   history = history_of(lives.map(life => life[..]))
-  trials = evidence.trials_at(history, evidence.index(history)[id(history, "v")])
+  samples = evidence.samples_at(history, evidence.index(history)[id(history, "v")])
   for test in [id(history, "a"), id(history, "b")] {
-    known = trials.filter(trial => {
-      trial.earlier.any(run => run.test == test) or not (trial.cut is some(cut) and cut.hides(test))
+    known = samples.filter(sample => {
+      sample.earlier.any(run => run.test == test)
+        or not (sample.cut is some(cut) and cut.hides(test))
     })
 
     for outcome in [Outcome.failed, :passed] {
-      (firsts, repeats) = by_streak(trials, outcome)
+      (firsts, repeats) = by_streak(samples, outcome)
       side = Side(firsts, repeats, history.names.size)
-      expect side.runs(test) == share_of(known.filter(trial => trial.outcome == outcome), test)
+      expect side.runs(test) == share_of(known.filter(sample => sample.outcome == outcome), test)
       expect side.streaks(test) == share_of(by_streak(known, outcome).0, test)
     }
   }

@@ -1,5 +1,5 @@
 // Proposes short orderings of tests that would confirm a finding, or refute it.
-import ./evidence { Trial, includes }
+import ./evidence { Sample, includes }
 import ./lives { Run, TestId }
 
 const max_tests = 8
@@ -45,13 +45,13 @@ pub proof fn leaving_out_keeps_order(tests: [TestId], from: Int, to: Int, runs: 
   }
 }
 
-// The ordering is part of what the trial's process really ran, and ends with the trial's own run.
-pub spec fn Ordering.replays(self, trial: Trial, victim: TestId) -> Bool {
-  @tests.last() == victim and ran_in_order(@tests[..@tests.size - 1], trial.earlier)
+// The ordering is part of what the sample's process really ran, and ends with the sample's own run.
+pub spec fn Ordering.replays(self, sample: Sample, victim: TestId) -> Bool {
+  @tests.last() == victim and ran_in_order(@tests[..@tests.size - 1], sample.earlier)
 }
 
 // Returns the tests that ran before every one of the failures, in the first failure's order.
-fn common_to(failures: [Trial], victim: TestId) -> List<TestId> {
+fn common_to(failures: [Sample], victim: TestId) -> List<TestId> {
   require failures.size > 0
   claim ran_in_order(result, failures[0].earlier)
   claim every test: TestId {
@@ -98,7 +98,7 @@ pub fn for_cause(
   victim: TestId,
   suspects: [TestId],
   cleaners: [TestId],
-  failures: [Trial],
+  failures: [Sample],
 ) -> List<Ordering> {
   require suspects.size > 0 and failures.size > 0
   claim every ordering in result {

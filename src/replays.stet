@@ -1,5 +1,5 @@
 // Chooses the logged failures that `confirm` tries to bring on again.
-import ./evidence { Place, Trial, includes }
+import ./evidence { Place, Sample, includes }
 import ./findings { Example, Settings }
 import ./history { History }
 import ./lives { Run, TestId }
@@ -37,7 +37,7 @@ fn others_in(runs: [Run], victim: TestId) -> List<TestId> {
   others
 }
 
-fn shortest(failures: [Trial], victim: TestId) -> Replay {
+fn shortest(failures: [Sample], victim: TestId) -> Replay {
   claim any each in failures {
     result.failure == Example { life: each.life, tests_before: each.earlier.size }
       and ran_in_order(result.earlier, each.earlier)
@@ -57,8 +57,8 @@ pub fn choose(history: History, victim: TestId, settings: Settings) -> List<Repl
     led_to(replay.earlier, replay.failure, history, victim, settings)
   }
 
-  runs = evidence.trials_at(history, evidence.index(history)[victim])
-  var failures = runs.filter(run => settings.verdict(run.outcome) == :failure)
+  samples = evidence.samples_at(history, evidence.index(history)[victim])
+  var failures = samples.filter(sample => settings.verdict(sample.outcome) == :failure)
   if failures.is_empty() { return [] }
 
   causes = findings.find(history, victim, settings)[0].causes
@@ -68,7 +68,7 @@ pub fn choose(history: History, victim: TestId, settings: Settings) -> List<Repl
   var chosen = List<Replay>()
   for cause in causes {
     invariant evidence.are_consistent(failures) and every each in failures {
-      runs.has(each) and settings.verdict(each.outcome) == :failure
+      samples.has(each) and settings.verdict(each.outcome) == :failure
     }
 
     (after, without) = evidence.split(failures, cause.suspect())

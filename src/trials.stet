@@ -1,5 +1,4 @@
-// Judges a trial, which is one call of the user's runner, by what it wrote. An `evidence.Trial` is
-// something else: a run in the logs.
+// Judges a trial, which is one call of the user's runner, by what it wrote.
 import ./history { Damage, History }
 import ./lives { Outcome }
 

@@ -96,7 +96,7 @@ fn shorten(names: [Text]) -> (List<Text>, List<TestId>) {
 }
 
 // The two are the same life, with each run in its place, and the tests have their new IDs.
-spec fn is_renamed(new: WorkerLife, was: WorkerLife, new_ids: [TestId]) -> Bool {
+spec fn has_same_runs(new: WorkerLife, was: WorkerLife, new_ids: [TestId]) -> Bool {
   new.process == was.process
     and new.life.runs.size == was.life.runs.size
     and every at, run in was.life.runs {
@@ -105,7 +105,8 @@ spec fn is_renamed(new: WorkerLife, was: WorkerLife, new_ids: [TestId]) -> Bool 
 }
 
 fn rename(all: [WorkerLife], new_ids: [TestId]) -> List<WorkerLife> {
-  claim result.size == all.size and every at, each in all { is_renamed(result[at], each, new_ids) }
+  claim result.size == all.size
+    and every at, each in all { has_same_runs(result[at], each, new_ids) }
   claim if keeps_stretches_together(all) {
     every at, each in all { cuts.is_renamed(result[at].life.cut, each.life.cut, new_ids) }
   }
