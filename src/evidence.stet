@@ -58,6 +58,8 @@ pub fn index(history: History) -> List<List<Place>> {
 // are other tests that may have.
 pub data Sample { life: Size, at: Size, outcome: Outcome, earlier: [Run], cut: read Cut? = none }
 
+pub fn Sample.place(self) -> Place { Place { life: @life, at: @at } }
+
 // Returns the position in the life of the first of the earlier runs.
 fn Sample.start(self) -> Int { @at - @earlier.size }
 
@@ -116,6 +118,14 @@ pub fn samples_at(history: History, places: [Place]) -> List<Sample> {
       cut: history.lives[place.life].life.cut,
     }
   })
+}
+
+// Returns the sample with the fewest runs before it in its life, or the first of those that tie.
+pub fn shortest(samples: [Sample]) -> Sample {
+  require samples.size > 0
+  claim samples.has(result) and every sample in samples { result.at <= sample.at }
+
+  samples.min_by(sample => sample.at) else panic("there's a sample")
 }
 
 pub spec fn includes(runs: [Run], test: TestId) -> Bool {

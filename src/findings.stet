@@ -43,15 +43,12 @@ pub data Ranking { listed: List<Accusation>, unlisted: Int } where listed.size >
 
 pub fn Ranking.best(self) -> Accusation { @listed[0] }
 
-// A failure that really happened, to replay when no short ordering brings it on.
-pub data Example { life: Size, tests_before: Size }
-
-// The cleaners and the example are those of the first suspect.
+// The cleaners and the shortest failure are those of the first suspect.
 pub data Cause {
   suspects: Ranking,
   cleaners: List<Ranking>,
   orderings: List<Ordering>,
-  shortest_failure: Example,
+  shortest_failure: Place,
 }
 
 pub fn Cause.suspect(self) -> TestId { @suspects.best().test }
@@ -300,20 +297,17 @@ fn cause_of(
   claim result.suspects == old suspects and result.cleaners == old cleaners
   claim any sample in samples {
     is_failure_with(sample, result.suspect(), settings)
-      and sample.life == result.shortest_failure.life
-      and sample.earlier.size == result.shortest_failure.tests_before
+      and sample.place() == result.shortest_failure
   }
 
   claim every sample in samples {
     if is_failure_with(sample, result.suspect(), settings) {
-      result.shortest_failure.tests_before <= sample.earlier.size
+      result.shortest_failure.at <= sample.at
     }
   }
 
   (after, _) = evidence.split(samples, suspects.best().test)
   failures = after.filter(sample => settings.verdict(sample.outcome) == :failure)
-  shortest =
-    failures.min_by(sample => sample.earlier.size) else panic("a suspect ran before some failure")
 
   // What ran before a life's first failure ran before its others too.
   var first_failures = copy failures
@@ -343,7 +337,7 @@ fn cause_of(
 
   Cause {
     orderings: proposed,
-    shortest_failure: Example { life: shortest.life, tests_before: shortest.earlier.size },
+    shortest_failure: evidence.shortest(failures).place(),
     suspects,
     cleaners,
   }
@@ -374,17 +368,17 @@ spec fn is_fair(
     }
 }
 
-// The example is a real failure after the cause's suspect, and none came sooner in its life.
+// The shortest failure is a real one after the cause's suspect, and none came sooner in its life.
 spec fn has_shortest_failure(
   cause: Cause,
   history: History,
   victim: TestId,
   settings: Settings,
 ) -> Bool {
-  example = Place { life: cause.shortest_failure.life, at: cause.shortest_failure.tests_before }
-  is_failure_after(history, example, cause.suspect(), victim, settings) and every place: Place {
+  shortest = cause.shortest_failure
+  is_failure_after(history, shortest, cause.suspect(), victim, settings) and every place: Place {
     if is_failure_after(history, place, cause.suspect(), victim, settings) {
-      example.at <= place.at
+      shortest.at <= place.at
     }
   }
 }

@@ -158,9 +158,9 @@ test "an ordering of more than 8 tests isn't proposed" {
   expect orderings_for(["a b c d e f g h v!", "v"]).last() == "suspect: c v"
 }
 
-test "the example is the earliest failure in its process, of those after the suspect" {
+test "the shortest failure is the earliest in its process, of those after the suspect" {
   history = history_of(["x p y v!", "v!", "p z v!", "p v", "v", "x y z v", "x y z v", "p p p v!"])
-  expect finding_for_v(history).causes[0].shortest_failure == Example { life: 2, tests_before: 2 }
+  expect finding_for_v(history).causes[0].shortest_failure == Place { life: 2, at: 2 }
 }
 
 table Word | text: Str {

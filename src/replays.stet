@@ -1,25 +1,25 @@
 // Chooses the logged failures that `confirm` tries to bring on again.
 import ./evidence { Place, Sample, includes }
-import ./findings { Example, Settings }
+import ./findings { Settings }
 import ./history { History }
 import ./lives { Run, TestId }
 import ./orderings { ran_in_order }
 
 // A failure, and the tests to run before the failing one.
-pub data Replay { failure: Example, earlier: List<TestId> }
+pub data Replay { failure: Place, earlier: List<TestId> }
 
-// The example is a failure of the victim, and these tests ran before it in its life, in this order.
+// The run is a failure of the victim, and these tests ran before it in its life, in this order.
 pub spec fn led_to(
   earlier: [TestId],
-  failure: Example,
+  failure: Place,
   history: History,
   victim: TestId,
   settings: Settings,
 ) -> Bool {
-  place = Place { life: failure.life, at: failure.tests_before }
-  if not evidence.is_run_of(history, place, victim) { return false }
-  runs = history.lives[place.life].life.runs
-  settings.verdict(runs[place.at].outcome) == :failure and ran_in_order(earlier, runs[..place.at])
+  if not evidence.is_run_of(history, failure, victim) { return false }
+  runs = history.lives[failure.life].life.runs
+  settings.verdict(runs[failure.at].outcome) == :failure
+    and ran_in_order(earlier, runs[..failure.at])
 }
 
 // Returns the tests other than the victim, each once, where it last ran.
@@ -37,17 +37,13 @@ fn others_in(runs: [Run], victim: TestId) -> List<TestId> {
   others
 }
 
-fn shortest(failures: [Sample], victim: TestId) -> Replay {
+fn shortest_replay(failures: [Sample], victim: TestId) -> Replay {
   claim any each in failures {
-    result.failure == Example { life: each.life, tests_before: each.earlier.size }
-      and ran_in_order(result.earlier, each.earlier)
+    result.failure == each.place() and ran_in_order(result.earlier, each.earlier)
   }
 
-  failure = failures.min_by(each => each.earlier.size) else panic("there's a failure to replay")
-  Replay {
-    failure: Example { life: failure.life, tests_before: failure.earlier.size },
-    earlier: others_in(failure.earlier, victim),
-  }
+  failure = evidence.shortest(failures)
+  Replay { failure: failure.place(), earlier: others_in(failure.earlier, victim) }
 }
 
 // Returns a replay for each numbered suspect, or one if there's no suspect. There are none if the
@@ -62,7 +58,7 @@ pub fn choose(history: History, victim: TestId, settings: Settings) -> List<Repl
   if failures.is_empty() { return [] }
 
   causes = findings.find(history, victim, settings)[0].causes
-  if causes.is_empty() { return [shortest(failures, victim)] }
+  if causes.is_empty() { return [shortest_replay(failures, victim)] }
 
   // Each suspect was chosen on the runs that are without those above it, so it has a failure there.
   var chosen = List<Replay>()
@@ -72,7 +68,7 @@ pub fn choose(history: History, victim: TestId, settings: Settings) -> List<Repl
     }
 
     (after, without) = evidence.split(failures, cause.suspect())
-    chosen.push(shortest(after, victim))
+    chosen.push(shortest_replay(after, victim))
     failures = without
   }
 

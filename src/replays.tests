@@ -6,7 +6,7 @@ fn chosen(builds: [Str], settings: Settings = Settings {}) -> List<Text> {
   choose(history, id(history, "v"), settings).map(replay => {
     build = history.lives[replay.failure.life].process.build
     names = replay.earlier.map(test => history.name(test)).join(" ")
-    "{build}.{replay.failure.tests_before + 1}: {names}"
+    "{build}.{replay.failure.at + 1}: {names}"
   })
 }
 

@@ -3,7 +3,7 @@ import printf
 import shlex
 import unicode
 import ./bench { Row }
-import ./evidence { Tally }
+import ./evidence { Place, Tally }
 import ./findings { Accusation, Finding, Ranking, Settings }
 import ./history { History }
 import ./lives { TestId }
@@ -129,9 +129,8 @@ fn orderings_text(history: History, finding: Finding) -> Text {
   "orderings to try, each in a new process:\n" + indented(unicode.format_table(rows, []), 2)
 }
 
-fn example_text(history: History, example: findings.Example) -> Text {
-  place = history.lives[example.life].process.label()
-  "run {example.tests_before + 1} of {place}"
+fn place_text(history: History, place: Place) -> Text {
+  "run {place.at + 1} of {history.lives[place.life].process.label()}"
 }
 
 pub fn describe(history: History, finding: Finding, settings: Settings) -> Text {
@@ -153,7 +152,7 @@ pub fn describe(history: History, finding: Finding, settings: Settings) -> Text 
   text.add(indented(orderings_text(history, finding), 2))
   for at, cause in finding.causes {
     text.add(
-      "  shortest failure after suspect {at + 1}: {example_text(history, cause.shortest_failure)}\n"
+      "  shortest failure after suspect {at + 1}: {place_text(history, cause.shortest_failure)}\n"
     )
   }
 
@@ -169,11 +168,11 @@ pub fn alone_text(history: History, victim: TestId, row: Row) -> Text {
   "{safe_name(history, victim)} alone: {row_text(row)}\n"
 }
 
-fn search_heading(history: History, failure: findings.Example) -> Text {
-  "from {example_text(history, failure)}:\n"
+fn search_heading(history: History, failure: Place) -> Text {
+  "from {place_text(history, failure)}:\n"
 }
 
-pub fn no_conclusion_text(history: History, failure: findings.Example, alone_again: Row) -> Text {
+pub fn no_conclusion_text(history: History, failure: Place, alone_again: Row) -> Text {
   search_heading(history, failure)
     + "  alone again: {row_text(alone_again)}\n"
     + "  no conclusion: the runner may have to reset what tests leave behind\n"
@@ -182,7 +181,7 @@ pub fn no_conclusion_text(history: History, failure: findings.Example, alone_aga
 pub fn conclusion_text(
   history: History,
   victim: TestId,
-  failure: findings.Example,
+  failure: Place,
   conclusion: Conclusion,
 ) -> Text {
   var text = search_heading(history, failure)
