@@ -1,8 +1,8 @@
 // Tries orderings, and remembers how each trial ended, so that no ordering is tried too often.
 import ./evidence { Tally }
-import ./findings { Settings, Verdict }
 import ./lives { TestId }
 import ./trials { Ending }
+import ./verdicts { Policy, Verdict }
 
 // Runs one trial of the earlier tests, and then the test under study.
 pub port Runner {
@@ -30,12 +30,12 @@ fn Row.of(endings: [Ending]) -> Row {
 // An ordering is known by its earlier tests, since all of them end with the same one.
 pub type Bench {
   pub readonly tries: Tries,
-  pub readonly settings: Settings,
+  pub readonly policy: Policy,
   endings: Map<List<TestId>, List<Ending>> = Map(),
 }
   claim every _, endings in @endings { endings.size <= @tries }
 
-pub fn Bench.new(tries: Tries, settings: Settings) -> Bench { Bench { tries, settings } }
+pub fn Bench.new(tries: Tries, policy: Policy) -> Bench { Bench { tries, policy } }
 
 pub fn Bench.endings_of(self, earlier: [TestId]) -> [Ending] {
   from self
@@ -45,14 +45,14 @@ pub fn Bench.endings_of(self, earlier: [TestId]) -> [Ending] {
 
 // No trial has been forgotten or changed, and an ordering that had all of its tries got no more.
 pub spec fn Bench.extends(self, before: Bench) -> Bool {
-  @tries == before.tries and @settings == before.settings and every earlier: List<TestId> {
+  @tries == before.tries and @policy == before.policy and every earlier: List<TestId> {
     had = before.endings_of(earlier)
     had.is_prefix_of(@endings_of(earlier)) and (had.size < @tries or had == @endings_of(earlier))
   }
 }
 
 spec fn Bench.is_failure(self, ending: Ending) -> Bool {
-  ending is :ran(:failed) or (ending is :ran(:no_ending) and @settings.no_ending_fails)
+  ending is :ran(:failed) or (ending is :ran(:no_ending) and @policy.no_ending_fails)
 }
 
 pub spec fn Bench.always_failed(self, earlier: [TestId]) -> Bool {
@@ -104,7 +104,7 @@ fn Bench.try_once(edit self, earlier: [TestId]) {
 }
 
 fn Bench.shows(self, ending: Ending, verdict: Verdict) -> Bool {
-  ending is :ran(outcome) and @settings.verdict(outcome) == verdict
+  ending is :ran(outcome) and @policy.verdict(outcome) == verdict
 }
 
 // Whether the ordering always fails, or always passes. It stops at the first trial that doesn't.

@@ -5,29 +5,9 @@ import ./evidence {
 }
 import ./history { History }
 import ./leads
-import ./lives { Outcome, Run, TestId }
+import ./lives { Run, TestId }
 import ./orderings { Ordering }
-
-pub data Settings { no_ending_fails: Bool = false, max_alternatives: Size = 2 }
-
-// What a run says about a test.
-pub type Verdict = failure | pass | neither
-
-pub fn Settings.verdict(self, outcome: Outcome) -> Verdict {
-  claim (result == :pass) == (outcome == :passed)
-  claim (result == :failure) == (outcome == :failed or (outcome == :no_ending and @no_ending_fails))
-
-  match outcome {
-    :passed => :pass
-    :failed => :failure
-    :no_ending => if @no_ending_fails { :failure } else { :neither }
-    :skipped => :neither
-  }
-}
-
-pub fn Settings.failures(self, tally: Tally) -> Int {
-  tally.failed + if @no_ending_fails { tally.no_ending } else { 0 }
-}
+import ./verdicts { Policy, Verdict }
 
 // A test that's named as a suspect or as a cleaner.
 pub data Accusation {
@@ -69,39 +49,39 @@ pub fn Finding.orderings(self) -> List<Ordering> {
   all
 }
 
-spec fn is_weighed(sample: Sample, test: TestId, settings: Settings) -> Bool {
-  settings.verdict(sample.outcome) != :neither and not is_not_known(sample, test)
+spec fn is_weighed(sample: Sample, test: TestId, policy: Policy) -> Bool {
+  policy.verdict(sample.outcome) != :neither and not is_not_known(sample, test)
 }
 
 // A run speaks for an accusation if it had the `effect` after the test, or the opposite without it.
-spec fn is_for(sample: Sample, test: TestId, effect: Verdict, settings: Settings) -> Bool {
-  is_weighed(sample, test, settings)
-    and (settings.verdict(sample.outcome) == effect) == includes(sample.earlier, test)
+spec fn is_for(sample: Sample, test: TestId, effect: Verdict, policy: Policy) -> Bool {
+  is_weighed(sample, test, policy)
+    and (policy.verdict(sample.outcome) == effect) == includes(sample.earlier, test)
 }
 
 spec fn has_exact_counts(
   accusation: Accusation,
   samples: [Sample],
   effect: Verdict,
-  settings: Settings,
+  policy: Policy,
 ) -> Bool {
   evidence.is_exact(accusation.evidence, samples, accusation.test)
     and accusation.runs_for
-      == samples.count(sample => is_for(sample, accusation.test, effect, settings))
+      == samples.count(sample => is_for(sample, accusation.test, effect, policy))
     and accusation.runs_against == samples.count(sample => {
-      is_weighed(sample, accusation.test, settings)
-        and not is_for(sample, accusation.test, effect, settings)
+      is_weighed(sample, accusation.test, policy)
+        and not is_for(sample, accusation.test, effect, policy)
     })
 }
 
-fn accuse(lead: leads.Lead, samples: [Sample], effect: Verdict, settings: Settings) -> Accusation {
+fn accuse(lead: leads.Lead, samples: [Sample], effect: Verdict, policy: Policy) -> Accusation {
   require effect != :neither
   proved require are_consistent(samples)
-  claim result.test == lead.test and has_exact_counts(result, samples, effect, settings)
+  claim result.test == lead.test and has_exact_counts(result, samples, effect, policy)
 
   counts = evidence.weigh(samples, lead.test)
-  for_failure = settings.failures(counts.after) + counts.without.passed
-  for_pass = counts.after.passed + settings.failures(counts.without)
+  for_failure = policy.failures(counts.after) + counts.without.passed
+  for_pass = counts.after.passed + policy.failures(counts.without)
   (runs_for, runs_against) = if effect == :failure {
     (for_failure, for_pass)
   } else {
@@ -117,24 +97,24 @@ fn accuse(lead: leads.Lead, samples: [Sample], effect: Verdict, settings: Settin
   }
 }
 
-spec fn has_witness(test: TestId, samples: [Sample], effect: Verdict, settings: Settings) -> Bool {
+spec fn has_witness(test: TestId, samples: [Sample], effect: Verdict, policy: Policy) -> Bool {
   any sample in samples {
-    settings.verdict(sample.outcome) == effect and includes(sample.earlier, test)
+    policy.verdict(sample.outcome) == effect and includes(sample.earlier, test)
   }
 }
 
-fn samples_of(samples: [Sample], effect: Verdict, settings: Settings) -> leads.Samples {
-  claim every hit in result.hits { samples.has(hit) and settings.verdict(hit.outcome) == effect }
+fn samples_of(samples: [Sample], effect: Verdict, policy: Policy) -> leads.Samples {
+  claim every hit in result.hits { samples.has(hit) and policy.verdict(hit.outcome) == effect }
   claim every sample in result.misses { samples.has(sample) }
   claim every hit in result.repeated_hits {
-    samples.has(hit) and settings.verdict(hit.outcome) == effect
+    samples.has(hit) and policy.verdict(hit.outcome) == effect
   }
 
   claim every sample in result.repeated_misses { samples.has(sample) }
 
   var sides = leads.Samples { hits: [], misses: [] }, previous: (Size, Verdict)? = none
   for sample in samples {
-    verdict = settings.verdict(sample.outcome)
+    verdict = policy.verdict(sample.outcome)
     if verdict == :neither { continue }
     is_repeat = previous == (sample.life, verdict)
     previous = (sample.life, verdict)
@@ -155,23 +135,24 @@ fn rank(
   studied: TestId,
   samples: [Sample],
   effect: Verdict,
-  settings: Settings,
+  policy: Policy,
+  max_alternatives: Size,
 ) -> List<Ranking> {
   require effect != :neither
   proved require are_consistent(samples)
   claim every ranking in result {
     every accusation in ranking.listed {
       accusation.test != studied
-        and has_witness(accusation.test, samples, effect, settings)
-        and has_exact_counts(accusation, samples, effect, settings)
+        and has_witness(accusation.test, samples, effect, policy)
+        and has_exact_counts(accusation, samples, effect, policy)
     }
   }
 
-  sides = samples_of(samples, effect, settings)
+  sides = samples_of(samples, effect, policy)
   leads.search(sides, names, studied).map(group => {
-    alternatives = group.alternatives.first_items(settings.max_alternatives)
+    alternatives = group.alternatives.first_items(max_alternatives)
     Ranking {
-      listed: ([group.best] + alternatives).map(lead => accuse(lead, samples, effect, settings)),
+      listed: ([group.best] + alternatives).map(lead => accuse(lead, samples, effect, policy)),
       unlisted: group.alternatives.size - alternatives.size,
     }
   })
@@ -183,10 +164,10 @@ spec fn is_failure_after(
   place: Place,
   suspect: TestId,
   victim: TestId,
-  settings: Settings,
+  policy: Policy,
 ) -> Bool {
   evidence.is_run_of(history, place, victim)
-    and settings.verdict(history.lives[place.life].life.runs[place.at].outcome) == :failure
+    and policy.verdict(history.lives[place.life].life.runs[place.at].outcome) == :failure
     and includes(history.lives[place.life].life.runs[..place.at], suspect)
 }
 
@@ -210,8 +191,8 @@ spec fn passed_after_both(samples: [Sample], first: TestId, second: TestId) -> B
 }
 
 // The cleaner is another test, and a run passed after it with no run of the suspect between them.
-spec fn may_undo(cleaner: TestId, suspect: TestId, samples: [Sample], settings: Settings) -> Bool {
-  cleaner != suspect and has_witness(cleaner, evidence.since(samples, suspect), :pass, settings)
+spec fn may_undo(cleaner: TestId, suspect: TestId, samples: [Sample], policy: Policy) -> Bool {
+  cleaner != suspect and has_witness(cleaner, evidence.since(samples, suspect), :pass, policy)
 }
 
 fn find_cleaners(
@@ -219,20 +200,21 @@ fn find_cleaners(
   victim: TestId,
   samples: [Sample],
   suspect: TestId,
-  settings: Settings,
+  policy: Policy,
+  max_alternatives: Size,
 ) -> List<Ranking> {
   proved require are_consistent(samples)
   claim every ranking in result {
     every cleaner in ranking.listed {
-      has_exact_counts(cleaner, evidence.since(samples, suspect), :pass, settings)
+      has_exact_counts(cleaner, evidence.since(samples, suspect), :pass, policy)
         and passed_after_both(samples, suspect, cleaner.test)
         and cleaner.test != victim
-        and may_undo(cleaner.test, suspect, samples, settings)
+        and may_undo(cleaner.test, suspect, samples, policy)
     }
   }
 
   since = evidence.samples_since(samples, suspect)
-  rankings = rank(names, victim, since, :pass, settings)
+  rankings = rank(names, victim, since, :pass, policy, max_alternatives)
   prove every ranking in rankings {
     every cleaner in ranking.listed { passed_after_both(samples, suspect, cleaner.test) }
   }
@@ -241,8 +223,8 @@ fn find_cleaners(
   rankings.filter(ranking => ranking.best().is_strong or ranking.best().runs_against == 0)
 }
 
-spec fn is_failure_with(sample: Sample, suspect: TestId, settings: Settings) -> Bool {
-  settings.verdict(sample.outcome) == :failure and includes(sample.earlier, suspect)
+spec fn is_failure_with(sample: Sample, suspect: TestId, policy: Policy) -> Bool {
+  policy.verdict(sample.outcome) == :failure and includes(sample.earlier, suspect)
 }
 
 // Each ordering is drawn from a life in which the victim's run ended as the ordering predicts.
@@ -250,11 +232,11 @@ spec fn is_from_a_life(
   ordering: Ordering,
   victim: TestId,
   samples: [Sample],
-  settings: Settings,
+  policy: Policy,
 ) -> Bool {
   any sample in samples {
     ordering.replays(sample, victim)
-      and settings.verdict(sample.outcome)
+      and policy.verdict(sample.outcome)
         == if ordering.purpose == :cleaner { :pass } else { :failure }
   }
 }
@@ -277,11 +259,11 @@ fn cause_of(
   samples: [Sample],
   take suspects: Ranking,
   take cleaners: List<Ranking>,
-  settings: Settings,
+  policy: Policy,
 ) -> Cause {
   proved require are_consistent(samples)
   proved require every suspect in suspects.listed {
-    has_witness(suspect.test, samples, :failure, settings)
+    has_witness(suspect.test, samples, :failure, policy)
   }
 
   proved require every ranking in cleaners {
@@ -291,23 +273,20 @@ fn cause_of(
   }
 
   claim every ordering in result.orderings {
-    ordering.tests.size <= 8 and is_from_a_life(ordering, victim, samples, settings)
+    ordering.tests.size <= 8 and is_from_a_life(ordering, victim, samples, policy)
   }
 
   claim result.suspects == old suspects and result.cleaners == old cleaners
   claim any sample in samples {
-    is_failure_with(sample, result.suspect(), settings)
-      and sample.place() == result.shortest_failure
+    is_failure_with(sample, result.suspect(), policy) and sample.place() == result.shortest_failure
   }
 
   claim every sample in samples {
-    if is_failure_with(sample, result.suspect(), settings) {
-      result.shortest_failure.at <= sample.at
-    }
+    if is_failure_with(sample, result.suspect(), policy) { result.shortest_failure.at <= sample.at }
   }
 
   (after, _) = evidence.split(samples, suspects.best().test)
-  failures = after.filter(sample => settings.verdict(sample.outcome) == :failure)
+  failures = after.filter(sample => policy.verdict(sample.outcome) == :failure)
 
   // What ran before a life's first failure ran before its others too.
   var first_failures = copy failures
@@ -316,9 +295,9 @@ fn cause_of(
   suspect_ids = suspects.listed.map(each => each.test)
   cleaner_ids = cleaners.flat_map(ranking => ranking.listed.map(each => each.test))
   proposed = orderings.for_cause(victim, suspect_ids, cleaner_ids, first_failures)
-  prove every id in suspect_ids { has_witness(id, samples, :failure, settings) }
+  prove every id in suspect_ids { has_witness(id, samples, :failure, policy) }
   prove every id in cleaner_ids { passed_after_both(samples, suspect_ids[0], id) }
-  prove every ordering in proposed { is_from_a_life(ordering, victim, samples, settings) } by {
+  prove every ordering in proposed { is_from_a_life(ordering, victim, samples, policy) } by {
     prove every sample in samples {
       if ordering.purpose == :suspect and includes(sample.earlier, ordering.tests[0]) {
         ordering.replays(sample, victim)
@@ -349,21 +328,21 @@ spec fn is_fair(
   history: History,
   victim: TestId,
   samples: [Sample],
-  settings: Settings,
+  policy: Policy,
 ) -> Bool {
   (every suspect in cause.suspects.listed {
     suspect.test != victim
-      and has_exact_counts(suspect, samples, :failure, settings)
+      and has_exact_counts(suspect, samples, :failure, policy)
       and any place: Place {
-        is_failure_after(history, place, suspect.test, victim, settings)
+        is_failure_after(history, place, suspect.test, victim, policy)
       }
   })
     and every ranking in cause.cleaners {
       every cleaner in ranking.listed {
         cleaner.test != victim
-          and may_undo(cleaner.test, cause.suspect(), samples, settings)
+          and may_undo(cleaner.test, cause.suspect(), samples, policy)
           and ran_between(history, cause.suspect(), cleaner.test, victim)
-          and has_exact_counts(cleaner, evidence.since(samples, cause.suspect()), :pass, settings)
+          and has_exact_counts(cleaner, evidence.since(samples, cause.suspect()), :pass, policy)
       }
     }
 }
@@ -373,18 +352,16 @@ spec fn has_shortest_failure(
   cause: Cause,
   history: History,
   victim: TestId,
-  settings: Settings,
+  policy: Policy,
 ) -> Bool {
   shortest = cause.shortest_failure
-  is_failure_after(history, shortest, cause.suspect(), victim, settings) and every place: Place {
-    if is_failure_after(history, place, cause.suspect(), victim, settings) {
-      shortest.at <= place.at
-    }
+  is_failure_after(history, shortest, cause.suspect(), victim, policy) and every place: Place {
+    if is_failure_after(history, place, cause.suspect(), victim, policy) { shortest.at <= place.at }
   }
 }
 
 // All that's proved of a finding. `places` are those of its test's runs.
-spec fn is_sound(finding: Finding, history: History, places: [Place], settings: Settings) -> Bool {
+spec fn is_sound(finding: Finding, history: History, places: [Place], policy: Policy) -> Bool {
   if not evidence.lists_runs(history, finding.test, places) { return false }
   samples = evidence.samples_of(history, places)
   evidence.is_tally_of(finding.total, samples, _ => true)
@@ -392,11 +369,11 @@ spec fn is_sound(finding: Finding, history: History, places: [Place], settings: 
       every cause in finding.causes { is_without(sample, cause.suspect()) }
     })
     and every cause in finding.causes {
-      is_fair(cause, history, finding.test, samples, settings)
+      is_fair(cause, history, finding.test, samples, policy)
         and rows_add_up(cause, finding.total)
-        and has_shortest_failure(cause, history, finding.test, settings)
+        and has_shortest_failure(cause, history, finding.test, policy)
         and every ordering in cause.orderings {
-          ordering.tests.size <= 8 and is_from_a_life(ordering, finding.test, samples, settings)
+          ordering.tests.size <= 8 and is_from_a_life(ordering, finding.test, samples, policy)
         }
     }
 }
@@ -445,9 +422,9 @@ proof fn rows_are_complete(
   victim: TestId,
   samples: [Sample],
   total: Tally,
-  settings: Settings,
+  policy: Policy,
 ) {
-  require is_fair(cause, history, victim, samples, settings)
+  require is_fair(cause, history, victim, samples, policy)
     and evidence.is_tally_of(total, samples, _ => true)
   claim rows_add_up(cause, total)
 
@@ -467,22 +444,36 @@ proof fn rows_are_complete(
   }
 }
 
-fn investigate(history: History, victim: TestId, places: [Place], settings: Settings) -> Finding {
+fn investigate(
+  history: History,
+  victim: TestId,
+  places: [Place],
+  policy: Policy,
+  max_alternatives: Size,
+) -> Finding {
   proved require evidence.lists_runs(history, victim, places)
-  claim result.test == victim and is_sound(result, history, places, settings)
+  claim result.test == victim and is_sound(result, history, places, policy)
 
   samples = evidence.samples_at(history, places)
   prove are_consistent(samples)
-  causes = rank(history.names, victim, samples, :failure, settings).map(suspects => {
-    cleaners = find_cleaners(history.names, victim, samples, suspects.best().test, settings)
-    cause_of(victim, samples, suspects, cleaners, settings)
-  })
+  causes = rank(history.names, victim, samples, :failure, policy, max_alternatives)
+    .map(suspects => {
+      cleaners = find_cleaners(
+        history.names,
+        victim,
+        samples,
+        suspects.best().test,
+        policy,
+        max_alternatives,
+      )
+      cause_of(victim, samples, suspects, cleaners, policy)
+    })
 
   prove every cause in causes {
     every suspect in cause.suspects.listed {
       (any place: Place {
-        is_failure_after(history, place, suspect.test, victim, settings)
-      }) and has_exact_counts(suspect, samples, :failure, settings)
+        is_failure_after(history, place, suspect.test, victim, policy)
+      }) and has_exact_counts(suspect, samples, :failure, policy)
     }
   }
 
@@ -490,17 +481,17 @@ fn investigate(history: History, victim: TestId, places: [Place], settings: Sett
     every ranking in cause.cleaners {
       every cleaner in ranking.listed {
         ran_between(history, cause.suspect(), cleaner.test, victim)
-          and has_exact_counts(cleaner, evidence.since(samples, cause.suspect()), :pass, settings)
+          and has_exact_counts(cleaner, evidence.since(samples, cause.suspect()), :pass, policy)
       }
     }
   }
 
-  prove every cause in causes { is_fair(cause, history, victim, samples, settings) }
-  prove every cause in causes { has_shortest_failure(cause, history, victim, settings) }
+  prove every cause in causes { is_fair(cause, history, victim, samples, policy) }
+  prove every cause in causes { has_shortest_failure(cause, history, victim, policy) }
 
   total = evidence.tally(samples)
   prove every cause in causes { rows_add_up(cause, total) } by {
-    rows_are_complete(cause, history, victim, samples, total, settings)
+    rows_are_complete(cause, history, victim, samples, total, policy)
   }
 
   Finding {
@@ -529,10 +520,15 @@ fn Finding.priority(self) -> Int {
 }
 
 // Investigates the chosen test, or else every test that ever failed or had no ending.
-pub fn find(history: History, chosen: TestId?, settings: Settings) -> List<Finding> {
+pub fn find(
+  history: History,
+  chosen: TestId?,
+  policy: Policy,
+  max_alternatives: Size,
+) -> List<Finding> {
   claim every finding in result {
     finding.test < history.names.size
-      and is_sound(finding, history, evidence.index(history)[finding.test], settings)
+      and is_sound(finding, history, evidence.index(history)[finding.test], policy)
   }
 
   // No test is left out of the report, or is in it twice.
@@ -545,7 +541,7 @@ pub fn find(history: History, chosen: TestId?, settings: Settings) -> List<Findi
 
   places = evidence.index(history)
   if chosen is some(victim) {
-    return [investigate(history, victim, places[victim], settings)]
+    return [investigate(history, victim, places[victim], policy, max_alternatives)]
   }
 
   tests = List.filled_by(places.size, id => TestId(id))
@@ -558,15 +554,17 @@ pub fn find(history: History, chosen: TestId?, settings: Settings) -> List<Findi
     victims.count(each => each == test) == Int(ever_went_wrong(history, test))
   }
 
-  var findings =
-    parallel.map(victims, victim => investigate(history, victim, places[victim], settings))
+  var findings = parallel.map(
+    victims,
+    victim => investigate(history, victim, places[victim], policy, max_alternatives),
+  )
   prove findings.map(finding => finding.test) == victims
   prove every test in 0..places.size {
     findings.count(finding => finding.test == test) == victims.count(each => each == test)
   }
 
   findings.sort_by(finding => {
-    (finding.priority(), -settings.failures(finding.total), history.name(finding.test))
+    (finding.priority(), -policy.failures(finding.total), history.name(finding.test))
   })
 
   findings

@@ -1,8 +1,8 @@
 import ./chance { Chance, Table }
 import ./shorthand { history_of, id, times }
 
-fn finding_for_v(history: History, settings: Settings = Settings {}) -> Finding {
-  find(history, id(history, "v"), settings)[0]
+fn finding_for_v(history: History, policy: Policy = Policy {}) -> Finding {
+  find(history, id(history, "v"), policy, max_alternatives: 2)[0]
 }
 
 // Shows each listed test with its runs for and against, as in "p 5-1".
@@ -10,9 +10,9 @@ fn Ranking.shown(self, history: History) -> Text {
   @listed.map(each => "{history.name(each.test)} {each.runs_for}-{each.runs_against}").join(", ")
 }
 
-fn suspects(builds: [Str], settings: Settings = Settings {}) -> List<Text> {
+fn suspects(builds: [Str], policy: Policy = Policy {}) -> List<Text> {
   history = history_of(builds)
-  finding_for_v(history, settings).causes.map(cause => cause.suspects.shown(history))
+  finding_for_v(history, policy).causes.map(cause => cause.suspects.shown(history))
 }
 
 test "a suspect has its runs for and against" {
@@ -26,11 +26,11 @@ test "a test that only ran before a restart, or later, or elsewhere isn't suspec
 test "a run with no ending is neither for nor against, unless it's taken as a failure" {
   builds: List<Str> = ["p v!", "p v?", "v?", "v", "v", "v"]
   expect suspects(builds) == ["p 4-0"]
-  expect suspects(builds, Settings { no_ending_fails: true }) == ["p 5-1"]
+  expect suspects(builds, Policy { no_ending_fails: true }) == ["p 5-1"]
 }
 
 test "a run with no ending is never the pass that a failure is compared with" {
-  expect suspects(["p v!", "v?"], Settings { no_ending_fails: each(false, true) }).is_empty()
+  expect suspects(["p v!", "v?"], Policy { no_ending_fails: each(false, true) }).is_empty()
 }
 
 test "retries of one failure are all counted, but don't make strong evidence" {
@@ -63,7 +63,7 @@ test "a streak that begins as not known counts from its first run after the susp
 
 test "alternatives past the limit are counted" {
   history = history_of(["a b c d v!", "v"])
-  ranking = finding_for_v(history, Settings { max_alternatives: 1 }).causes[0].suspects
+  ranking = find(history, id(history, "v"), Policy {}, max_alternatives: 1)[0].causes[0].suspects
   expect ranking.shown(history) == "a 2-0, b 2-0" and ranking.unlisted == 2
 }
 
@@ -79,14 +79,15 @@ test "the tests that went wrong are listed, with the best explained first" {
     + times(9, "strong")
     + ["p weak!", "weak", "broken!", "broken!", "dies?", "skips~"]
   history = history_of(builds)
-  expect find(history, none, Settings {}).map(finding => history.name(finding.test))
+  expect find(history, none, Policy {}, max_alternatives: 2)
+      .map(finding => history.name(finding.test))
     == ["strong", "weak", "broken", "dies"]
 }
 
 test "tests that are explained equally well go by their failures, and then by name" {
   history = history_of(["z!", "z!", "y!", "x!", "w?", "w?", "w?"])
   (no_ending_fails, expected) = each((false, "z x y w"), (true, "w z x y"))
-  found = find(history, none, Settings { no_ending_fails })
+  found = find(history, none, Policy { no_ending_fails }, max_alternatives: 2)
   expect found.map(finding => history.name(finding.test)).join(" ") == expected
 }
 

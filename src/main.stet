@@ -11,6 +11,7 @@ import ./shell_runner { ShellRunner, Unfit }
 import ./shrink
 import ./timeline
 import ./variants
+import ./verdicts { Policy }
 
 // Finds earlier tests that seem to make later ones fail. Each LOG is a file, a folder of them, or -
 // for standard input. It reads the lines that have `@ranbefore BUILD WORKER PID EVENT`, where EVENT
@@ -86,16 +87,12 @@ fn list_suspects(take history: History, take options: SuspectsOptions) {
     options.test = options.test.map(name => "{variants.short_name(name)}")
   }
 
-  settings = findings.Settings {
-    no_ending_fails: options.no_ending_fails,
-    max_alternatives: options.alternatives,
-  }
-
-  found = findings.find(history, chosen_test(history, options.test), settings)
+  policy = Policy { no_ending_fails: options.no_ending_fails }
+  found = findings.find(history, chosen_test(history, options.test), policy, options.alternatives)
   io.with_stdout(add => {
     add(report.summary(history))
     if found.is_empty() { add("No test failed or was left without an ending.\n") }
-    for finding in found { add(report.describe(history, finding, settings)) }
+    for finding in found { add(report.describe(history, finding, policy)) }
   })
 }
 
@@ -111,13 +108,13 @@ fn list_lives(history: History, options: LivesOptions) {
 // Trials are slow, so each result is printed as soon as it's known.
 fn search(history: History, victim: TestId, chosen: [Replay], take bench: Bench) {
   proved require every replay in chosen {
-    replays.led_to(replay.earlier, replay.failure, history, victim, bench.settings)
+    replays.led_to(replay.earlier, replay.failure, history, victim, bench.policy)
   }
 
   claim before shrink.conclude(tried, _) { tried.always_passed([]) }
   claim before report.conclusion_text(_, _, failure, found) {
     if found is :reproduced(shrunk) {
-      replays.led_to(shrunk.earlier, failure, history, victim, (old bench).settings)
+      replays.led_to(shrunk.earlier, failure, history, victim, (old bench).policy)
     }
   }
 
@@ -153,8 +150,8 @@ fn print(text: Str) { io.with_stdout(add => add(text)) }
 
 fn confirm(history: History, options: ConfirmOptions) {
   victim = named_test(history, options.test)
-  settings = findings.Settings { no_ending_fails: options.no_ending_fails }
-  chosen = replays.choose(history, victim, settings)
+  policy = Policy { no_ending_fails: options.no_ending_fails }
+  chosen = replays.choose(history, victim, policy)
   if chosen.is_empty() {
     fail Refusal { message: "{options.test} never failed in the logs" }
   }
@@ -176,7 +173,7 @@ fn confirm(history: History, options: ConfirmOptions) {
 
   timeout = Duration.from_seconds(options.timeout)
   with Runner = ShellRunner { script, timeout, names: history.names, victim } {
-    search(history, victim, chosen, Bench(options.tries, settings)) catch FirstTrialIsVoid(_) {
+    search(history, victim, chosen, Bench(options.tries, policy)) catch FirstTrialIsVoid(_) {
       fail Refusal { message: "the first trial was void, so check --runner" }
     }
   }

@@ -1,9 +1,9 @@
 import ./shorthand { history_of, id, times }
 
 // Shows each replay for v as its build, its run and its earlier tests, as in "1.3: p q".
-fn chosen(builds: [Str], settings: Settings = Settings {}) -> List<Text> {
+fn chosen(builds: [Str], policy: Policy = Policy {}) -> List<Text> {
   history = history_of(builds)
-  choose(history, id(history, "v"), settings).map(replay => {
+  choose(history, id(history, "v"), policy).map(replay => {
     build = history.lives[replay.failure.life].process.build
     names = replay.earlier.map(test => history.name(test)).join(" ")
     "{build}.{replay.failure.at + 1}: {names}"
@@ -12,7 +12,7 @@ fn chosen(builds: [Str], settings: Settings = Settings {}) -> List<Text> {
 
 test "a test that never failed has nothing to replay" {
   expect chosen(["p v?", "v", "v~"]).is_empty()
-  expect chosen(["p v?", "v", "v~"], Settings { no_ending_fails: true }) == ["1.2: p"]
+  expect chosen(["p v?", "v", "v~"], Policy { no_ending_fails: true }) == ["1.2: p"]
 }
 
 test "with no suspect, the first of the failures with fewest runs before them is replayed" {

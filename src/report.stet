@@ -4,10 +4,11 @@ import shlex
 import unicode
 import ./bench { Row }
 import ./evidence { Place, Tally }
-import ./findings { Accusation, Finding, Ranking, Settings }
+import ./findings { Accusation, Finding, Ranking }
 import ./history { History }
 import ./lives { TestId }
 import ./shrink { Conclusion }
+import ./verdicts { Policy }
 
 pub fn summary(history: History) -> Text {
   builds = Set.of(history.lives.map(each => each.process.build[..])).size
@@ -87,10 +88,10 @@ fn cause_text(history: History, cause: findings.Cause, number: Int, total: Tally
   ranking_text(history, cause.suspects, "{number}", :suspect, total, details: cleaners)
 }
 
-fn why_no_suspect(total: Tally, settings: Settings) -> Str {
-  if settings.failures(total) == 0 and total.no_ending > 0 {
+fn why_no_suspect(total: Tally, policy: Policy) -> Str {
+  if policy.failures(total) == 0 and total.no_ending > 0 {
     "it never failed (to count a run with no ending as a failure, add --no-ending-fails)"
-  } else if settings.failures(total) == 0 {
+  } else if policy.failures(total) == 0 {
     "it never failed"
   } else if total.passed == 0 {
     "it never passed, so there's nothing to compare"
@@ -133,11 +134,11 @@ fn place_text(history: History, place: Place) -> Text {
   "run {place.at + 1} of {history.lives[place.life].process.label()}"
 }
 
-pub fn describe(history: History, finding: Finding, settings: Settings) -> Text {
+pub fn describe(history: History, finding: Finding, policy: Policy) -> Text {
   total = finding.total
   var text = "\n{safe_name(history, finding.test)}: {cells(total, total).join(", ")}\n"
   if finding.causes.is_empty() {
-    return text + "  no suspect: {why_no_suspect(total, settings)}\n"
+    return text + "  no suspect: {why_no_suspect(total, policy)}\n"
   }
 
   for at, cause in finding.causes {

@@ -1,8 +1,8 @@
 import random
 import ./bench { FirstTrialIsVoid, Runner }
 import ./evidence { Tally }
-import ./findings { Settings }
 import ./trials { Ending }
+import ./verdicts { Policy }
 
 // The victim fails if all the polluters have run since the last cleaner.
 type Suite { polluters: List<TestId>, cleaners: List<TestId> = [], trials: Int = 0 }
@@ -19,7 +19,7 @@ fn first_tests(count: Size) -> List<TestId> { List.filled_by(count, id => TestId
 
 // Expects the polluters to be confirmed among 1,000 tests, and returns how many trials it took.
 fn trials_to_confirm(polluters: [TestId], cleaners: [TestId] = []) -> Int {
-  var suite = Suite { polluters, cleaners }, bench = Bench(3, Settings {})
+  var suite = Suite { polluters, cleaners }, bench = Bench(3, Policy {})
   with Runner = edit suite {
     passes = bench.row([])
     expect conclude(edit bench, first_tests(1000)) == :reproduced(Shrunk {
@@ -104,21 +104,21 @@ fn Erratic.trials_of(self, earlier: [TestId]) -> Int {
   @log.count(((tried, _)) => tried == earlier)
 }
 
-fn Erratic.expect_agrees(self, found: Conclusion, from: [TestId], tries: Int, settings: Settings) {
+fn Erratic.expect_agrees(self, found: Conclusion, from: [TestId], tries: Int, policy: Policy) {
   match found {
     :not_reproduced(row) => {
       expect row == @row(from) and @trials_of(from) == tries
-      expect settings.failures(row.ran) < tries
+      expect policy.failures(row.ran) < tries
     }
     :reproduced(shrunk) => {
       expect shrunk.earlier == from.filter(test => shrunk.earlier.has(test))
       expect shrunk.in_full == @row(shrunk.earlier)
-      expect settings.failures(shrunk.in_full.ran) == tries
+      expect policy.failures(shrunk.in_full.ran) == tries
 
       shorter = shrunk.earlier.map(left_out => shrunk.earlier.filter(test => test != left_out))
       expect shrunk.without == shorter.map(each => @row(each))
       expect shorter.all(each => @trials_of(each) == tries)
-      expect shrunk.without.all(row => settings.failures(row.ran) < tries)
+      expect shrunk.without.all(row => policy.failures(row.ran) < tries)
       expect shrunk.is_confirmed
         == @log.all(((tried, ending)) => not shorter.has(tried) or ending == :ran(:passed))
     }
@@ -126,15 +126,15 @@ fn Erratic.expect_agrees(self, found: Conclusion, from: [TestId], tries: Int, se
 }
 
 test "conclusions agree with the trials, however those end" (seed: u32, no_ending_fails: Bool) {
-  settings = Settings { no_ending_fails }
+  policy = Policy { no_ending_fails }
   for tries in 1..=3 {
-    var suite = Erratic { rng: random.new(seed) }, bench = Bench(tries, settings)
+    var suite = Erratic { rng: random.new(seed) }, bench = Bench(tries, policy)
     with Runner = edit suite { _ = bench.row([]) }
 
     // The searches share a bench, and come to many of the same orderings.
     for count in reverse 0..10 {
       found = with Runner = edit suite { conclude(edit bench, first_tests(count)) }
-      suite.expect_agrees(found, first_tests(count), tries, settings)
+      suite.expect_agrees(found, first_tests(count), tries, policy)
     }
 
     expect suite.log.all(((tried, _)) => suite.trials_of(tried) <= tries)
@@ -142,7 +142,7 @@ test "conclusions agree with the trials, however those end" (seed: u32, no_endin
 }
 
 test "only the very first trial has to be valid" with Runner = Suite { polluters: [1] } {
-  var bench = Bench(3, Settings {})
+  var bench = Bench(3, Policy {})
   Runner.run.answer_next(:ok(:void(:no_tests)))
   expect bench.row([]) fails FirstTrialIsVoid {}
   expect Runner.run.calls.size == 1
@@ -153,7 +153,7 @@ test "only the very first trial has to be valid" with Runner = Suite { polluters
 }
 
 test "trials alone again are all new, however they end" with Runner = Suite { polluters: [1] } {
-  var bench = Bench(3, Settings {})
+  var bench = Bench(3, Policy {})
   passes = bench.row([])
   Runner.run.answer_next(:ok(:void(:no_tests)))
   Runner.run.answer_next(:ok(:ran(:no_ending)))
