@@ -7,6 +7,7 @@ import ./history { History }
 import ./leads
 import ./lives { Run, TestId }
 import ./orderings { Ordering }
+import ./streaks { Streaks }
 import ./verdicts { Policy, Verdict }
 
 // A test that's named as a suspect or as a cleaner.
@@ -103,32 +104,6 @@ spec fn has_witness(test: TestId, samples: [Sample], effect: Verdict, policy: Po
   }
 }
 
-fn samples_of(samples: [Sample], effect: Verdict, policy: Policy) -> leads.Samples {
-  claim every hit in result.hits { samples.has(hit) and policy.verdict(hit.outcome) == effect }
-  claim every sample in result.misses { samples.has(sample) }
-  claim every hit in result.repeated_hits {
-    samples.has(hit) and policy.verdict(hit.outcome) == effect
-  }
-
-  claim every sample in result.repeated_misses { samples.has(sample) }
-
-  var sides = leads.Samples { hits: [], misses: [] }, previous: (Size, Verdict)? = none
-  for sample in samples {
-    verdict = policy.verdict(sample.outcome)
-    if verdict == :neither { continue }
-    is_repeat = previous == (sample.life, verdict)
-    previous = (sample.life, verdict)
-    match (verdict == effect, is_repeat) {
-      (true, false) => sides.hits.push(sample)
-      (true, true) => sides.repeated_hits.push(sample)
-      (false, false) => sides.misses.push(sample)
-      (false, true) => sides.repeated_misses.push(sample)
-    }
-  }
-
-  sides
-}
-
 // Ranks the tests after which the studied test's samples tend to have the `effect`.
 fn rank(
   names: [Text],
@@ -148,8 +123,7 @@ fn rank(
     }
   }
 
-  sides = samples_of(samples, effect, policy)
-  leads.search(sides, names, studied).map(group => {
+  leads.search(Streaks(samples, effect, policy), names, studied).map(group => {
     alternatives = group.alternatives.first_items(max_alternatives)
     Ranking {
       listed: ([group.best] + alternatives).map(lead => accuse(lead, samples, effect, policy)),

@@ -1,5 +1,5 @@
-import ./shorthand { history_of, id, times }
-import ./lives { Outcome, Run }
+import ./lives { Run }
+import ./shorthand { times }
 
 const names: List<Text> = ["v", "e", "d", "c", "b", "a"]
 
@@ -20,7 +20,7 @@ fn in_own_lives(samples: [List<Run>]) -> List<Sample> {
 fn found(hits: [Str], misses: [Str]) -> List<Text> {
   hit_runs = runs_of(hits)
   miss_runs = runs_of(misses)
-  samples = Samples { hits: in_own_lives(hit_runs), misses: in_own_lives(miss_runs) }
+  samples = Streaks { hits: in_own_lives(hit_runs), misses: in_own_lives(miss_runs) }
   search(samples, names, studied: 0).map(group => {
     leads = [group.best] + group.alternatives
     leads.map(lead => names[lead.test] + if lead.is_strong { "" } else { "?" }).join(" ")
@@ -123,66 +123,6 @@ test "every two small tables are ranked as whole numbers rank them" {
 
       groups = found(samples_with(size, a.0, b.0), samples_with(size, a.1, b.1))
       expect groups[0] == expected.join(" ")
-    }
-  }
-}
-
-type Letter = a | b | p | v
-
-test "a test is counted in just the samples that it ran before" (builds: List<List<Letter>>) {
-  lives = ["v p"] + builds.map(letters => letters.map(letter => "{letter}").join(" "))
-  history = history_of(lives.map(life => life[..]))
-  whole = evidence.samples_at(history, evidence.index(history)[id(history, "v")])
-  for samples in [whole, evidence.samples_since(whole, id(history, "p"))] {
-    expect presence(samples, history.names.size) == List.filled_by(history.names.size, test => {
-      samples.count(sample => sample.earlier.any(run => run.test == test))
-    })
-  }
-}
-
-table Word | text: Str {
-  a        | "a"
-  b        | "b"
-  v_passes | "v"
-  v_fails  | "v!"
-  cut      | "#"
-  restart  | "|"
-}
-
-// Returns the runs that didn't end like the one before them in their life, and those that did.
-fn by_streak(samples: [Sample], outcome: Outcome) -> (List<Sample>, List<Sample>) {
-  var firsts = List<Sample>(), repeats = List<Sample>()
-  for streak in samples.chunks_by(sample => (sample.life, sample.outcome)) {
-    if streak[0].outcome != outcome { continue }
-    firsts.push(streak[0])
-    repeats.extend(streak[1..])
-  }
-
-  (firsts, repeats)
-}
-
-fn share_of(samples: [Sample], test: TestId) -> Share {
-  present = samples.count(sample => sample.earlier.any(run => run.test == test))
-  Share { known: samples.size, present }
-}
-
-test "a test's counts are as if the runs that are not known for it had never been" (
-  builds: List<List<Word>>,
-) {
-  lives = ["v a b"] + builds.map(words => words.map(word => word.text).join(" "))
-  history = history_of(lives.map(life => life[..]))
-  samples = evidence.samples_at(history, evidence.index(history)[id(history, "v")])
-  for test in [id(history, "a"), id(history, "b")] {
-    known = samples.filter(sample => {
-      sample.earlier.any(run => run.test == test)
-        or not (sample.cut is some(cut) and cut.hides(test))
-    })
-
-    for outcome in [Outcome.failed, :passed] {
-      (firsts, repeats) = by_streak(samples, outcome)
-      side = Side(firsts, repeats, history.names.size)
-      expect side.runs(test) == share_of(known.filter(sample => sample.outcome == outcome), test)
-      expect side.streaks(test) == share_of(by_streak(known, outcome).0, test)
     }
   }
 }
