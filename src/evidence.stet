@@ -99,11 +99,26 @@ pub spec fn samples_of(history: History, places: [Place]) -> [Sample] {
   places.map(place => sample_at(history, place))
 }
 
+// Each sample is a run of the test, with all that ran before it in its life, and no run is left
+// out.
+pub spec fn are_runs_of(history: History, samples: [Sample], test: TestId) -> Bool {
+  (every sample in samples {
+    is_run_of(history, sample.place(), test)
+      and sample.outcome == history.lives[sample.life].life.runs[sample.at].outcome
+      and sample.earlier == history.lives[sample.life].life.runs[..sample.at]
+  })
+    and every place: Place {
+      if is_run_of(history, place, test) {
+        any sample in samples { sample.place() == place }
+      }
+    }
+}
+
 pub fn samples_at(history: History, places: [Place]) -> List<Sample> {
   from history
   claim result == samples_of(history, places) and are_consistent(result)
   claim every i, place in places {
-    result[i].life == place.life
+    result[i].place() == place
       and result[i].outcome == history.lives[place.life].life.runs[place.at].outcome
       and result[i].earlier == history.lives[place.life].life.runs[..place.at]
   }

@@ -1,3 +1,4 @@
+import ./accusations { Ranking }
 import ./chance { Chance, Table }
 import ./shorthand { history_of, id, times }
 

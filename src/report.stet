@@ -2,9 +2,11 @@
 import printf
 import shlex
 import unicode
+import ./accusations { Accusation, Ranking }
 import ./bench { Row }
+import ./causes { Cause }
 import ./evidence { Place, Tally }
-import ./findings { Accusation, Finding, Ranking }
+import ./findings { Finding }
 import ./history { History }
 import ./lives { TestId }
 import ./shrink { Conclusion }
@@ -79,7 +81,7 @@ fn ranking_text(
   text
 }
 
-fn cause_text(history: History, cause: findings.Cause, number: Int, total: Tally) -> Text {
+fn cause_text(history: History, cause: Cause, number: Int, total: Tally) -> Text {
   var cleaners = ""
   for at, ranking in cause.cleaners {
     cleaners.add(ranking_text(history, ranking, "{number}.{at + 1}", :cleaner, total))
