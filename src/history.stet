@@ -15,6 +15,9 @@ pub data History { names: List<Text>, lives: List<WorkerLife> }
 
 pub fn History.name(self, test: TestId) -> Str { @names[test] }
 
+// A log can hold anything, so this is the name to print.
+pub fn History.safe_name(self, test: TestId) -> Text { printf.replace_control_chars(@name(test)) }
+
 pub fn History.find_test(self, name: Str) -> TestId? {
   TestId(try @names.find_where(each => each == name))
 }

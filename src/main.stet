@@ -1,6 +1,7 @@
 import cli
 import io
 import ./bench { Bench, FirstTrialIsVoid, Runner, Tries }
+import ./confirm_report
 import ./findings
 import ./history { History }
 import ./lives { TestId }
@@ -112,14 +113,14 @@ fn search(history: History, victim: TestId, chosen: [Replay], take bench: Bench)
   }
 
   claim before shrink.conclude(tried, _) { tried.always_passed([]) }
-  claim before report.conclusion_text(_, _, failure, found) {
+  claim before confirm_report.conclusion_text(_, _, failure, found) {
     if found is :reproduced(shrunk) {
       replays.led_to(shrunk.earlier, failure, history, victim, (old bench).policy)
     }
   }
 
   // An ordering is only printed if the test still always passed alone once its search had ended.
-  claim before report.conclusion_text(_, _, _, found) {
+  claim before confirm_report.conclusion_text(_, _, _, found) {
     if found is :reproduced(_) {
       (after shrink.conclude returned _ { Runner.run.calls.size >= (old bench).tries })
         and every call in Runner.run.calls.last_items((old bench).tries) {
@@ -128,7 +129,7 @@ fn search(history: History, victim: TestId, chosen: [Replay], take bench: Bench)
     }
   }
 
-  print(report.alone_text(history, victim, bench.row([])))
+  print(confirm_report.alone_text(history, victim, bench.row([])))
   if not bench.always([], :pass) { return print("no search: it doesn't always pass alone\n") }
 
   for replay in chosen {
@@ -138,11 +139,11 @@ fn search(history: History, victim: TestId, chosen: [Replay], take bench: Bench)
     if conclusion is :reproduced(_) {
       again = bench.try_alone_again()
       if again.ran.passed < bench.tries {
-        return print(report.no_conclusion_text(history, replay.failure, again))
+        return print(confirm_report.no_conclusion_text(history, replay.failure, again))
       }
     }
 
-    print(report.conclusion_text(history, victim, replay.failure, conclusion))
+    print(confirm_report.conclusion_text(history, victim, replay.failure, conclusion))
   }
 }
 

@@ -1,16 +1,12 @@
-// Writes the findings as text for people.
-import printf
-import shlex
+// Writes the findings as text for people, for the `suspects` command.
 import unicode
 import ./accusations { Accusation, Ranking }
-import ./bench { Row }
 import ./causes { Cause }
-import ./evidence { Place, Tally }
+import ./evidence { Tally }
 import ./findings { Finding }
 import ./history { History }
-import ./lives { TestId }
-import ./shrink { Conclusion }
 import ./verdicts { Policy }
+import ./wording { cells, place_text, shell_words }
 
 pub fn summary(history: History) -> Text {
   builds = Set.of(history.lives.map(each => each.process.build[..])).size
@@ -20,20 +16,8 @@ pub fn summary(history: History) -> Text {
     + "and {runs.with_noun("test run", "test runs")}.\n"
 }
 
-fn safe_name(history: History, test: TestId) -> Text {
-  printf.replace_control_chars(history.name(test))
-}
-
 fn indented(text: Str, width: Size) -> Text {
   text.lines().map(line => "{" ".repeat(width)}{line}\n").join("")
-}
-
-// A column that's 0 for all of a test's runs is left out, apart from failed and passed.
-fn cells(tally: Tally, total: Tally) -> List<Text> {
-  var row: List<Text> = ["{tally.failed} failed", "{tally.passed} passed"]
-  if total.no_ending > 0 { row.push("{tally.no_ending} no ending") }
-  if total.skipped > 0 { row.push("{tally.skipped} skipped") }
-  row
 }
 
 // The words for each kind of accusation.
@@ -68,7 +52,7 @@ fn ranking_text(
   var text = ""
   for at, accusation in ranking.listed {
     heading = if at == 0 { "{role.name} {number}" } else { "or else" }
-    text.add("{heading}: {safe_name(history, accusation.test)}\n")
+    text.add("{heading}: {history.safe_name(accusation.test)}\n")
     text.add(indented(evidence_text(accusation, role, total), 2))
     if at == 0 { text.add(indented(details, 2)) }
   }
@@ -102,28 +86,6 @@ fn why_no_suspect(total: Tally, policy: Policy) -> Str {
   }
 }
 
-// A character that isn't safe to show is left for the shell to make from its bytes.
-fn shell_word(name: Str) -> Text {
-  var word = "", plain = ""
-  for char in name.chars {
-    if char.is_unsafe_to_print() {
-      if not plain.is_empty() { word.add(shlex.quote(plain)) }
-      plain = ""
-      escapes = "{char}".bytes.map(byte => "\\{byte.to_radix(8, 3)}").join("")
-      word.add("\"$(printf '{escapes}')\"")
-    } else {
-      plain.push_char(char)
-    }
-  }
-
-  if plain.is_empty() { word } else { word + shlex.quote(plain) }
-}
-
-// The names are quoted for a shell, so that a line can be pasted after a test runner's command.
-fn shell_words(history: History, tests: [TestId]) -> Text {
-  tests.map(test => shell_word(history.name(test))).join(" ")
-}
-
 fn orderings_text(history: History, finding: Finding) -> Text {
   rows: List<List<Text>> = finding.orderings().map(ordering => {
     ["{ordering.purpose.question}", shell_words(history, ordering.tests)]
@@ -132,13 +94,9 @@ fn orderings_text(history: History, finding: Finding) -> Text {
   "orderings to try, each in a new process:\n" + indented(unicode.format_table(rows, []), 2)
 }
 
-fn place_text(history: History, place: Place) -> Text {
-  "run {place.at + 1} of {history.lives[place.life].process.label()}"
-}
-
 pub fn describe(history: History, finding: Finding, policy: Policy) -> Text {
   total = finding.total
-  var text = "\n{safe_name(history, finding.test)}: {cells(total, total).join(", ")}\n"
+  var text = "\n{history.safe_name(finding.test)}: {cells(total, total).join(", ")}\n"
   if finding.causes.is_empty() {
     return text + "  no suspect: {why_no_suspect(total, policy)}\n"
   }
@@ -157,47 +115,6 @@ pub fn describe(history: History, finding: Finding, policy: Policy) -> Text {
     text.add(
       "  shortest failure after suspect {at + 1}: {place_text(history, cause.shortest_failure)}\n"
     )
-  }
-
-  text
-}
-
-fn row_text(row: Row) -> Text {
-  counts = cells(row.ran, row.ran).join(", ")
-  if row.void > 0 { "{counts}, {row.void} void" } else { counts }
-}
-
-pub fn alone_text(history: History, victim: TestId, row: Row) -> Text {
-  "{safe_name(history, victim)} alone: {row_text(row)}\n"
-}
-
-fn search_heading(history: History, failure: Place) -> Text {
-  "from {place_text(history, failure)}:\n"
-}
-
-pub fn no_conclusion_text(history: History, failure: Place, alone_again: Row) -> Text {
-  search_heading(history, failure)
-    + "  alone again: {row_text(alone_again)}\n"
-    + "  no conclusion: the runner may have to reset what tests leave behind\n"
-}
-
-pub fn conclusion_text(
-  history: History,
-  victim: TestId,
-  failure: Place,
-  conclusion: Conclusion,
-) -> Text {
-  var text = search_heading(history, failure)
-  match conclusion {
-    :not_reproduced(row) => text.add("  not reproduced: {row_text(row)}\n")
-    :reproduced(shrunk) => {
-      verdict = if shrunk.is_confirmed { "confirmed" } else { "not confirmed" }
-      text.add("  {verdict}: {shell_words(history, shrunk.earlier + [victim])}\n")
-      text.add("  in full: {row_text(shrunk.in_full)}\n")
-      for at, test in shrunk.earlier {
-        text.add("  without {safe_name(history, test)}: {row_text(shrunk.without[at])}\n")
-      }
-    }
   }
 
   text

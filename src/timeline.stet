@@ -1,5 +1,4 @@
 // Lists what each worker ran, for the `lives` command.
-import printf
 import ./history { History, WorkerLife }
 import ./lives { TestId }
 
@@ -36,8 +35,7 @@ pub fn describe(history: History, each: WorkerLife) -> Text {
   count = each.life.runs.size.with_noun("test", "tests")
   var text = "{each.process.label()}: started {count}, then {each.life.end.label}\n"
   for run in each.life.runs {
-    name = printf.replace_control_chars(history.name(run.test))
-    text.add("  {run.outcome.label.pad_end(9)}  {name}\n")
+    text.add("  {run.outcome.label.pad_end(9)}  {history.safe_name(run.test)}\n")
   }
 
   text
