@@ -137,6 +137,8 @@ pub fn Bench.row(edit self, earlier: [TestId]) -> Row {
   Row.of(@endings_of(earlier))
 }
 
+pub fn Bench.all_passed(self, row: Row) -> Bool { row.ran.passed == @tries }
+
 // The row counts each of the runner's calls once.
 spec fn counts_calls(row: Row) -> Bool {
   row.ran.failed == Runner.run.calls.count(call => call.result is :ok(:ran(:failed)))

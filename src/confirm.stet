@@ -2,7 +2,7 @@
 import cli
 import io
 import ./bench { Bench, FirstTrialIsVoid, Runner, Tries }
-import ./confirm_report { alone_text, conclusion_text, no_conclusion_text }
+import ./confirm_report { alone_text, conclusion_text }
 import ./history { History }
 import ./lives { TestId }
 import ./refusals { Refusal }
@@ -74,12 +74,7 @@ fn search(history: History, victim: TestId, chosen: [Replay], take bench: Bench)
 
   // An ordering is only printed if the test still always passed alone once its search had ended.
   claim before conclusion_text(_, _, _, found) {
-    if found is :reproduced(_) {
-      (after shrink.conclude returned _ { Runner.run.calls.size >= (old bench).tries })
-        and every call in Runner.run.calls.last_items((old bench).tries) {
-          call.args.earlier.is_empty() and call.result is :ok(:ran(:passed))
-        }
-    }
+    if found is :reproduced(_) { shrink.passed_alone_again((old bench).tries) }
   }
 
   print(alone_text(history, victim, bench.row([])))
@@ -87,16 +82,10 @@ fn search(history: History, victim: TestId, chosen: [Replay], take bench: Bench)
 
   for replay in chosen {
     conclusion = shrink.conclude(edit bench, replay.earlier)
-
-    // If a trial left something behind, such as a file, any ordering may have failed since.
-    if conclusion is :reproduced(_) {
-      again = bench.try_alone_again()
-      if again.ran.passed < bench.tries {
-        return print(no_conclusion_text(history, replay.failure, again))
-      }
-    }
-
     print(conclusion_text(history, victim, replay.failure, conclusion))
+
+    // Whatever spoiled this search would spoil the rest.
+    if conclusion is :inconclusive(_) { return }
   }
 }
 

@@ -15,23 +15,13 @@ pub fn alone_text(history: History, victim: TestId, row: Row) -> Text {
   "{history.safe_name(victim)} alone: {row_text(row)}\n"
 }
 
-fn search_heading(history: History, failure: Place) -> Text {
-  "from {place_text(history, failure)}:\n"
-}
-
-pub fn no_conclusion_text(history: History, failure: Place, alone_again: Row) -> Text {
-  search_heading(history, failure)
-    + "  alone again: {row_text(alone_again)}\n"
-    + "  no conclusion: the runner may have to reset what tests leave behind\n"
-}
-
 pub fn conclusion_text(
   history: History,
   victim: TestId,
   failure: Place,
   conclusion: Conclusion,
 ) -> Text {
-  var text = search_heading(history, failure)
+  var text = "from {place_text(history, failure)}:\n"
   match conclusion {
     :not_reproduced(row) => text.add("  not reproduced: {row_text(row)}\n")
     :reproduced(shrunk) => {
@@ -41,6 +31,10 @@ pub fn conclusion_text(
       for at, test in shrunk.earlier {
         text.add("  without {history.safe_name(test)}: {row_text(shrunk.without[at])}\n")
       }
+    }
+    :inconclusive(alone_again) => {
+      text.add("  alone again: {row_text(alone_again)}\n")
+      text.add("  no conclusion: the runner may have to reset what tests leave behind\n")
     }
   }
 

@@ -1,5 +1,5 @@
 // Finds which of the tests before a failure it needs, by trying it with fewer and fewer of them.
-import ./bench { Bench, Row }
+import ./bench { Bench, Row, Runner, Tries }
 import ./lives { Run, TestId }
 import ./orderings { is_part_of, ran_in_order }
 
@@ -7,7 +7,11 @@ import ./orderings { is_part_of, ran_in_order }
 // of the earlier tests.
 pub data Shrunk { earlier: List<TestId>, is_confirmed: Bool, in_full: Row, without: List<Row> }
 
-pub type Conclusion = not_reproduced(Row) | reproduced(Shrunk)
+// How a search ends.
+pub type Conclusion =
+  | not_reproduced(Row)  // The whole ordering doesn't always fail.
+  | reproduced(Shrunk)
+  | inconclusive(alone_again: Row)  // After the search, the test no longer always passed alone.
 
 fn leave_out(tests: [TestId], from: Size, to: Size) -> List<TestId> {
   require from <= to <= tests.size
@@ -91,7 +95,8 @@ fn find_spare(edit bench: Bench, failing: [TestId]) -> Size? {
   none
 }
 
-fn shrink(edit bench: Bench, failing: [TestId]) -> List<TestId> {
+// Returns an ordering that always fails, and has no test to spare.
+fn minimize(edit bench: Bench, failing: [TestId]) -> List<TestId> {
   proved require bench.always_failed(failing)
   claim bench.extends(old bench)
   claim if succeeds {
@@ -105,31 +110,28 @@ fn shrink(edit bench: Bench, failing: [TestId]) -> List<TestId> {
   kept
 }
 
-pub fn conclude(edit bench: Bench, earlier: [TestId]) -> Conclusion {
+// The bench's trials bear out all that `shrunk` says.
+spec fn is_borne_out(shrunk: Shrunk, bench: Bench) -> Bool {
+  bench.always_failed(shrunk.earlier)
+    and shrunk.is_confirmed
+      == (every at in 0..shrunk.earlier.size { bench.always_passed(all_but(shrunk.earlier, at)) })
+    and bench.has_row(shrunk.earlier, shrunk.in_full)
+    and shrunk.without.size == shrunk.earlier.size
+    and every at, row in shrunk.without {
+      shorter = all_but(shrunk.earlier, at)
+      bench.has_row(shorter, row) and not bench.always_failed(shorter)
+    }
+}
+
+// Leaves out all the tests that it can, and tries the rest without each one in turn.
+fn reduce(edit bench: Bench, failing: [TestId]) -> Shrunk {
+  proved require bench.always_failed(failing)
   claim bench.extends(old bench)
-  claim if succeeds and result is :not_reproduced(row) {
-    bench.has_row(earlier, row) and not bench.always_failed(earlier)
+  claim if succeeds {
+    is_part_of(result.earlier, failing) and is_borne_out(result, bench)
   }
 
-  claim if succeeds and result is :reproduced(shrunk) { is_part_of(shrunk.earlier, earlier) }
-  claim if succeeds and result is :reproduced(shrunk) {
-    bench.always_failed(shrunk.earlier)
-      and shrunk.is_confirmed
-        == every at in 0..shrunk.earlier.size { bench.always_passed(all_but(shrunk.earlier, at)) }
-  }
-
-  claim if succeeds and result is :reproduced(shrunk) {
-    bench.has_row(shrunk.earlier, shrunk.in_full)
-      and shrunk.without.size == shrunk.earlier.size
-      and every at, row in shrunk.without {
-        shorter = all_but(shrunk.earlier, at)
-        bench.has_row(shorter, row) and not bench.always_failed(shorter)
-      }
-  }
-
-  if not bench.always(earlier, :failure) { return :not_reproduced(bench.row(earlier)) }
-
-  kept = shrink(edit bench, earlier)
+  kept = minimize(edit bench, failing)
   in_full = bench.row(kept)
   var without = List<Row>()
   spec before = bench
@@ -140,6 +142,35 @@ pub fn conclude(edit bench: Bench, earlier: [TestId]) -> Conclusion {
     without.push(bench.row(leave_out(kept, at, at + 1)))
   }
 
-  is_confirmed = without.all(row => row.ran.passed == bench.tries)
-  :reproduced(Shrunk { earlier: kept, is_confirmed, in_full, without })
+  is_confirmed = without.all(row => bench.all_passed(row))
+  Shrunk { earlier: kept, is_confirmed, in_full, without }
+}
+
+// The latest trials came after every search, and each was of the test alone and passed.
+pub spec fn passed_alone_again(tries: Tries) -> Bool {
+  Runner.run.calls.size >= tries
+    and (after reduce returned _ { Runner.run.calls.size >= tries })
+    and every call in Runner.run.calls.last_items(tries) {
+      call.args.earlier.is_empty() and call.result is :ok(:ran(:passed))
+    }
+}
+
+pub fn conclude(edit bench: Bench, earlier: [TestId]) -> Conclusion {
+  claim bench.extends(old bench)
+  claim if succeeds and result is :not_reproduced(row) {
+    bench.has_row(earlier, row) and not bench.always_failed(earlier)
+  }
+
+  claim if succeeds and result is :reproduced(shrunk) {
+    is_part_of(shrunk.earlier, earlier) and is_borne_out(shrunk, bench)
+  }
+
+  claim if succeeds and result is :reproduced(_) { passed_alone_again(bench.tries) }
+
+  if not bench.always(earlier, :failure) { return :not_reproduced(bench.row(earlier)) }
+  shrunk = reduce(edit bench, earlier)
+
+  // If a trial left something behind, such as a file, any ordering may have failed since.
+  alone_again = bench.try_alone_again()
+  if bench.all_passed(alone_again) { :reproduced(shrunk) } else { :inconclusive(alone_again) }
 }

@@ -28,8 +28,6 @@ fn trials_to_confirm(polluters: [TestId], cleaners: [TestId] = []) -> Int {
       in_full: Row { ran: Tally { failed: 3 }, void: 0 },
       without: List.filled(polluters.size, passes),
     })
-
-    expect bench.try_alone_again() == passes
   }
 
   suite.trials
@@ -122,6 +120,7 @@ fn Erratic.expect_agrees(self, found: Conclusion, from: [TestId], tries: Int, po
       expect shrunk.is_confirmed
         == @log.all(((tried, ending)) => not shorter.has(tried) or ending == :ran(:passed))
     }
+    :inconclusive(_) => panic("this suite's test always passes alone")
   }
 }
 
@@ -134,6 +133,13 @@ test "conclusions agree with the trials, however those end" (seed: u32, no_endin
     // The searches share a bench, and come to many of the same orderings.
     for count in reverse 0..10 {
       found = with Runner = edit suite { conclude(edit bench, first_tests(count)) }
+
+      // The last trials of the test alone are in no row, and are the one exception to the limit.
+      if found is :reproduced(_) {
+        alone_again = suite.log.split_off(suite.log.size - tries)
+        expect alone_again.all(((tried, _)) => tried.is_empty())
+      }
+
       suite.expect_agrees(found, first_tests(count), tries, policy)
     }
 
@@ -160,4 +166,12 @@ test "trials alone again are all new, however they end" with Runner = Suite { po
   expect bench.try_alone_again() == Row { ran: Tally { passed: 1, no_ending: 1 }, void: 1 }
   expect bench.try_alone_again() == passes and bench.row([]) == passes
   expect Runner.run.calls.size == 9
+}
+
+test "a search is inconclusive if the test then fails alone"
+    with Runner = Suite { polluters: [1] } {
+  var bench = Bench(3, Policy {})
+  _ = bench.row([])
+  Runner.polluters = []
+  expect conclude(edit bench, [0, 1]) == :inconclusive(Row { ran: Tally { failed: 3 }, void: 0 })
 }
