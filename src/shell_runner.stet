@@ -26,31 +26,55 @@ fn shell_command(script: Script, names: [Text]) -> exec.Command {
   exec.any_program("/bin/sh", words + names.map(name => system.decode_file_name(name)))
 }
 
-// Has the shell run `setup`, and then read a script without running it.
+// Whether the script has no syntax error. The shell runs `setup`, and then `set -n` has it read the
+// script without running any of it.
 fn parses(script: Str, setup: Str = "") -> Bool {
   check = exec.any_program("/bin/sh", ["-c", "{setup}set -n\n{script}"])
   exec.run(check).status == :exited(0)
 }
 
-// Here NAME is a syntax error where a command would be.
-fn parses_with_name(script: Str) -> Bool { parses(script, setup: "alias NAME=')'; ") }
+// A word that's put in a script to find out how the shell would read a test's name there.
+const probe = "NAME"
 
-// Whether the line has anything that joins commands, even in quotes.
-fn has_separator(line: Str) -> Bool {
-  if line.replace(">&", "").bytes.any(byte => byte is '|' | ';' | '\n' | '&') { return true }
-
-  // In `a \>& b` the > is escaped, and a second command follows.
-  line.contains(`\>&`) and not parses_with_name(line.replace(">&", ">& NAME >&"))
+// Whether the script parses, and has the probe nowhere that it would be run as a command. A shell
+// only expands an alias where a command's name goes, and this alias is a syntax error there. So
+// `pytest NAME` passes, and `MODE=fast NAME` doesn't.
+fn parses_with_no_probe_as_command(script: Str) -> Bool {
+  parses(script, setup: "alias {probe}=')'; ")
 }
 
-// After `MODE=fast` or `pytest >`, a name would be run or overwritten, and after a here-document it
-// would be part of that. So the command has to be whole, a word after it mustn't be a command, and
-// the next line has to be read as code again.
+// Whether the line has a character that can join commands, even in quotes. An & straight after a >
+// is let through, for the sake of `2>&1`.
+fn has_separator(line: Str) -> Bool {
+  line.replace(">&", "").bytes.any(byte => byte is '|' | ';' | '\n' | '&')
+}
+
+// Whether an & that `has_separator` lets through may begin a second command, as it does if its > is
+// escaped. That depends on the quotes and backslashes before it, so the shell is asked, by putting
+// the probe after each >&. A second >& then takes the word that followed the first.
+//
+//     the line     becomes               where the probe is
+//     a 2>&1       a 2>& NAME >&1        a redirection's target
+//     a '\>&'      a '\>& NAME >&'       quoted text
+//     a \>& b      a \>& NAME >& b       a command, so this & is a separator
+fn has_disguised_separator(line: Str) -> Bool {
+  line.contains(`\>&`) and not parses_with_no_probe_as_command(line.replace(">&", ">& {probe} >&"))
+}
+
+// Whether names that are added to the line would be arguments of its command.
 fn takes_arguments(line: Str) -> Bool {
-  not line.ends_with("\\")
-    and parses(line)
-    and parses_with_name("{line} NAME")
-    and not parses_with_name("{line} NAME\n)")
+  // After `pytest \`, the space before the first name would become part of that name.
+  if line.ends_with("\\") { return false }
+
+  // After `pytest >`, which isn't whole, the file with that name would be overwritten.
+  if not parses(line) { return false }
+
+  // After `MODE=fast`, the name would be run.
+  if not parses_with_no_probe_as_command("{line} {probe}") { return false }
+
+  // After `sh <<END`, a here-document is still open. That shows when a lone ) on the next line is
+  // read as its text, and so isn't a syntax error.
+  not parses_with_no_probe_as_command("{line} {probe}\n)")
 }
 
 // The names go where the command says "$@". Otherwise they're added, if it's just one command.
@@ -61,7 +85,7 @@ pub fn script_for(command: Str) -> Script {
   }
 
   line = command.trim_end()
-  if has_separator(line) { fail Unfit.several_commands }
+  if has_separator(line) or has_disguised_separator(line) { fail Unfit.several_commands }
   if not takes_arguments(line) { fail Unfit.no_arguments }
   Script { text: "{line} \"$@\"" }
 }
