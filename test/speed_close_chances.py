@@ -1,10 +1,11 @@
 #!/usr/bin/env python3
-# Runs the built program, $PROGRAM, on shuffled builds in which half of v's variants always fail. Once
-# they're merged, v has a million runs, and hundreds of suspects with nearly the same chance.
-import os, random, re, subprocess
+# Checks that the built program stays quick when hundreds of suspects have nearly the same chance. The
+# builds are shuffled, and half of v's variants always fail. Once they're merged, v has a million runs.
+import random, re
+from helpers import suspects
 
 
-def write_log(builds, variants):
+def write_shuffled_log(builds, variants):
     shuffler = random.Random(1)
     tests = [(f"v[{at}]", "fail" if at < variants / 2 else "pass") for at in range(variants)]
     tests += [(f"t{at}", "pass") for at in range(2000)]
@@ -17,13 +18,12 @@ def write_log(builds, variants):
 
 
 # These answers were worked out with every close comparison in whole numbers.
-for builds, variants, suspects in [
+for builds, variants, expected in [
     (500, 2000, ["t440", "t1869", "t1435", "611 more"]),
     (1000, 1000, ["t759", "t1654", "t386", "719 more"]),
     (200, 5000, ["t739", "t702", "t179", "689 more"]),
 ]:
-    write_log(builds, variants)
-    command = [os.environ["PROGRAM"], "suspects", "log", "--merge-params"]
-    report = subprocess.check_output(command, text=True, timeout=30)
+    write_shuffled_log(builds, variants)
+    report = suspects("--merge-params")
     assert "\nv: 500000 failed, 500000 passed\n" in report, report
-    assert re.findall(r"(?:suspect 1|or else):? (t\d+|\d+ more)", report) == suspects, report
+    assert re.findall(r"(?:suspect 1|or else):? (t\d+|\d+ more)", report) == expected, report

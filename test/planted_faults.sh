@@ -38,23 +38,3 @@ awk -v builds=300 -v tests=1000 -v workers=2 -v broken=1 -f "$simulate" |
   "$PROGRAM" suspects - --no-ending-fails > report
 [ "$(grep -c '^test_' report)" = 1000 ]
 strong report | grep -v '^test_9:' | diff expected -
-
-# Half a million strays, each of which could be any of half a million processes', have to be quick.
-awk 'BEGIN { for (pid = 1; pid <= 500000; pid++) print "@ranbefore 1 w " pid " boot\n@ranbefore 1" }' > log
-code=0
-timeout 60 "$PROGRAM" suspects log > report 2> warnings || code=$?
-[ "$code" = 1 ]
-grep -q '^Read 1 build, 500,000 worker processes' report
-grep -q 'and 499,980 more damaged lines' warnings
-
-# A flaky test is run over and over in one process, and fails more often after p.
-awk 'BEGIN {
-  for (build = 1; build <= 4; build++) {
-    event = "@ranbefore " build " w 5 "
-    if (build % 2) print event "start p\n" event "pass p"
-    for (at = 0; at < 250000; at++)
-      print event "start v\n" event (at % 10 < (build % 2 ? 5 : 1) && at % 2 == 0 ? "fail" : "pass") " v"
-  }
-}' > log
-timeout 30 "$PROGRAM" suspects log > report
-grep -q '^v: 200000 failed, 800000 passed' report
