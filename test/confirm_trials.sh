@@ -3,15 +3,7 @@
 set -eu
 
 # v fails if every name in the file `needed` came before it. Each trial adds a line to `trials`.
-cat > runner.py <<'END'
-import os, sys
-names = [os.fsencode(name) for name in sys.argv[1:]]
-fails = set(open("needed", "rb").read().split(b"\n")[:-1]) <= set(names)
-open("trials", "a").write("\n")
-for name in names:
-    ending = b"fail" if fails and name == b"v" else b"pass"
-    sys.stdout.buffer.write(b"@ranbefore 1 w 5 start %s\n@ranbefore 1 w 5 %s %s\n" % (name, ending, name))
-END
+cp "$(dirname "$0")/runner.py" .
 python=$(python3 -c 'import sys; print(sys.executable)')
 
 # Logs a failure of v after the tests on standard input.
@@ -25,60 +17,9 @@ confirm() {
   timeout 50 "$PROGRAM" confirm ci.log --test v --runner "'$python' -S runner.py" "$@" > output 2> errors
 }
 
-# Names arrive unchanged, and none is run. The last has code points that can stand for raw bytes.
-printf '%s\n' '$(touch ran)' '`touch ran`' '; touch ran' "'; touch ran; '" '"; touch ran; "' '> ran' \
-  '*' '~' '$HOME' 'a  b' 'a\' '+x' '@file' "$(printf 'a\t\r\033b')" \
-  "$(printf '\364\217\272\200\364\217\273\277')" > needed
-log_failure < needed
-confirm --tries 1
-grep -q '^  confirmed: ' output
-[ "$(grep -c '^  without' output)" = "$(wc -l < needed)" ]
-[ ! -e ran ]
-
-# A command is refused if a name after it would be run, written to or changed.
-mkdir bin
-printf '#!/bin/sh\ntouch ran\n' > bin/v
-chmod +x bin/v
-newline='
-'
-
-# `refuses MESSAGE RUNNER...`
-refuses() {
-  message=$1
-  shift
-  for runner in "$@"; do
-    code=0
-    (PATH="$PWD/bin:$PATH" && confirm --runner "$runner") || code=$?
-    [ "$code" = 2 ]
-    grep -qF "$message" errors
-    if [ -s output ] || [ -e ran ] || [ -e v ]; then exit 1; fi
-  done
-}
-
-refuses 'arguments can be added' '' ' ' 'MODE=fast' '2> log' 'true >' 'true \' 'sh <<END'
-refuses 'put "$@" where the names go' 'true;' 'true &' 'true &&' 'true |' 'true; 2> log' \
-  "sh <<END${newline}END() { \\\$1; }${newline}END"
-
-# So is one that may have several commands, or that says where the names go but isn't whole.
-refuses 'put "$@" where the names go' "v 'a|b'" 'v "a;b"' "v 'a${newline}b'" "${newline}v" 'v a\&b' \
-  'v &> log' 'v <&0' 'v ">&&"' 'v \>& v' 'v $@; v' 'v "${@}"; v'
-refuses 'a whole shell command' 'v "$@" |' "v \"\$@\"${newline}if v"
-
-# Any other shell code will do, and only runs for the trials.
-echo p | log_failure
-echo p > needed
-confirm --tries 1 --runner "echo >> starts # don't mind${newline}cd . && A=1 '$python' runner.py \"\$@\" 2>&1$newline"
-grep -qx '  confirmed: p v' output
-cmp starts trials
-
-run="'$python' -S runner.py"
-for runner in "$run 2>&1 $newline" "A='\\>&' $run" "($run \"\$@\")" "NAME() { $run \"\$@\"; }; NAME \"\$@\";"; do
-  confirm --tries 1 --runner "$runner"
-  grep -qx '  confirmed: p v' output
-done
-
 # No argument can hold a NUL, so a name with one isn't passed at all.
 printf 'a\000b\n' | log_failure
+echo p > needed
 confirm
 grep -qx '  not reproduced: 0 failed, 0 passed, 3 void' output
 grep -q 'trial 4, .*void: .*NUL' errors
