@@ -1,22 +1,25 @@
 # Writes logs for the scripts here, in the shorthand of src/shorthand.tests, and reports on them.
-import os, subprocess
+import functools, os, subprocess
 
 
-def lines_of(build, word):
-    event = f"@ranbefore {build} w 5"
-    name, mark = word[:-1], word[-1]
+def lines_of(word):
     if word == "stray":
         return "@ranbefore oops\n"
-    if mark == "!":
-        return f"{event} start {name}\n{event} fail {name}\n"
-    return f"{event} start {word}\n{event} pass {word}\n"
+    name, ending = (word[:-1], "fail") if word[-1] == "!" else (word, "pass")
+    return f"@ranbefore BUILD w 5 start {name}\n@ranbefore BUILD w 5 {ending} {name}\n"
+
+
+# A log often has many copies of one long build.
+@functools.lru_cache(maxsize=1)
+def template_of(words):
+    return "".join(map(lines_of, words.split()))
 
 
 def write_log(builds):
     """Each build is a text in which "a" passes, "a!" fails and "stray" is a damaged line."""
     with open("log", "w") as log:
-        for build, words in enumerate(builds, 1):
-            log.writelines(lines_of(build, word) for word in words.split())
+        for number, words in enumerate(builds, 1):
+            log.write(template_of(words).replace("BUILD", str(number)))
 
 
 def suspects(*options, exit_code=0, timeout=30):

@@ -13,7 +13,8 @@ def timed_report(builds, tied, victims):
         count = {"v": victims, "p": 1}.get(test, tied)
         return " ".join(f"{test}[{at}]{mark}" for at in range(count))
 
-    write_log(" ".join(map(variants_of, build.split())) for build in builds)
+    expanded = {build: " ".join(map(variants_of, build.split())) for build in set(builds)}
+    write_log(expanded[build] for build in builds)
     before = os.times().children_user
     report = suspects(timeout=None)
     return report, int(os.times().children_user - before)
