@@ -38,7 +38,14 @@ pub fn rank(
     }
   }
 
-  leads.search(Streaks(samples, effect, policy), names, studied).map(group => {
+  in_streaks = Streaks(samples, effect, policy)
+
+  // Every lead is in some hit, which is then its witness.
+  prove every hit in in_streaks.all_hits() {
+    samples.has(hit) and policy.verdict(hit.outcome) == effect
+  }
+
+  leads.search(in_streaks, names, studied).map(group => {
     alternatives = group.alternatives.first_items(max_alternatives)
     Ranking {
       listed: ([group.best] + alternatives).map(lead => accuse(lead, samples, effect, policy)),
