@@ -148,21 +148,6 @@ proof fn short_orderings_replay(ordering: Ordering, victim: TestId, samples: [Sa
         and is_in_order(sample.earlier, ordering.tests[0], ordering.tests[1]) {
       ordering.replays(sample, victim)
     }
-  } by {
-    two_in_order(ordering, sample, ordering.tests[0], ordering.tests[1], victim)
-  }
-}
-
-proof fn two_in_order(
-  ordering: Ordering,
-  sample: Sample,
-  suspect: TestId,
-  cleaner: TestId,
-  victim: TestId,
-) {
-  claim if ordering.tests == [suspect, cleaner, victim]
-      and is_in_order(sample.earlier, suspect, cleaner) {
-    ordering.replays(sample, victim)
   }
 }
 

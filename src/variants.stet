@@ -31,6 +31,7 @@ fn end_of_own_text(name: [u8]) -> Size? {
 
   var open = 0, end: Size = 0
   for at, byte in name {
+    // `open` is the depth here, and no bracket so far has closed too early.
     invariant open == depth(name, at) and every done in 0..=at { depth(name, done) >= 0 }
 
     match byte {
