@@ -37,6 +37,7 @@ None.
 - Of several events on one line, only the last is read.
 - An ending with no start isn't counted as a run, but shows that its test may have run.
 - If a process logs several of `exit` and `crash` in a row, the first says how it ended.
+- If a process was in an earlier log, its first line in each later one is reported as damaged.
 - A folder's logs are read in order of name, and links in it are skipped with a warning.
 - Only the first 20 damaged lines are named, and the rest are counted.
 - A process that's cut 100,000 times has to be reported on in seconds.
@@ -59,7 +60,7 @@ None.
 ### Printing
 - The report lists tests with a strong suspect first, then those with a weak one, then the rest, and
   within each by their number of failures.
-- The "not known" row is only printed if it has a run.
+- The "not known" row is only printed if it has a run, and never for a cleaner.
 - A printed ordering's names are quoted for a shell. A character that isn't safe to show is written
   there as `"$(printf '\011')"`, and in the rest of the report as U+FFFD.
 - `lives` lists a worker's processes in the order in which they began in the logs.
@@ -74,6 +75,8 @@ None.
 ### Confirming
 - A failure's ordering has the other tests that ran earlier in its life, each once, where it last ran,
   and may have any length.
+- No ordering gets more than `--tries` trials, even if several searches come to it, and a printed row
+  counts exactly that many. The one exception is the test alone, which gets new ones after a search.
 - Of failures that are equally short, `confirm` replays the one that the report would name.
 - Names that begin with `-` are looked for in all the chosen failures' orderings, before anything is run.
 - A runner with no `"$@"` is also refused if an `&` after an escaped `>` begins a second command, as in

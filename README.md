@@ -215,8 +215,8 @@ how each line was parsed.
 4. **No test is lost.** However the lines are interleaved, a process's lives are rebuilt from its own
    events in one log, and every test that started in them is in exactly one life, in order. Unless
    `--test` chooses one, each test that failed or had no ending is reported exactly once.
-5. **Damage is noticed.** A line counts as damaged if it's torn or malformed, ends a test that wasn't
-   running, or starts one while another is running.
+5. **A line that doesn't fit counts as damaged.** That's one that's torn or malformed, ends a test that
+   wasn't running, or starts one while another is running.
 6. **What a report gives you to try really happened.** The shortest failure is a real one, and none
    after that suspect is shorter. An ordering has at most 8 tests. Apart from "passes alone?", they ran
    in that order in one life, perhaps with others between, and the last one ended as the ordering predicts.
@@ -224,7 +224,8 @@ how each line was parsed.
    outcome.
 8. **`confirm` only confirms what its trials showed.** Every trial of a confirmed ordering failed, every
    trial with one earlier test left out passed, and the test always passed alone, both before and after
-   the search. Its tests also ran in that order in one life, ending in the failure named.
+   the search. Its tests also ran in that order in one life, perhaps with others between, ending in the
+   failure named.
 9. **Only `confirm` starts another program.**
 
 `stet prove --list-claims` lists the exact claims, along with many smaller ones.
